@@ -1,0 +1,15 @@
+# Notes
+
+## Open questions
+- **What is the team's layout, byte for byte?** SPEC.md gives no markers, widths or byte order, so this program defines them, in README.md. Images that were built to another layout are refused.
+- **Should the manifest vouch for the sections?** SPEC.md only asks for a tag over the manifest. With that alone, anyone could put a new manifest in front of an old kernel and get past the counter. So the manifest here holds a SHA-256 digest of all that follows it, and an image that doesn't match it is refused.
+- **Must an image have all four sections?** SPEC.md says "at most once", so a kind may be absent, and the table says so. An image with no section at all is refused.
+- **Is a 64-bit tag enough?** SPEC.md advises SipHash, whose own documentation says that it's too short for signing. Also, whoever has the key to check an image can sign one.
+
+## Rules that must always hold
+1. An image is never accepted unless its tag matches the exact bytes of its manifest, under my key.
+2. An image is never accepted if its counter is below my device's minimum.
+3. An image is never accepted if what follows the manifest isn't what the manifest was signed for.
+4. A marker inside a section's payload is never taken for a section, and no marker between sections is missed.
+5. The sections that I'm shown never overlap, lie wholly within the image, and have each kind at most once.
+6. A sound image is always accepted, and any other is refused with a reason, and never with a crash.
