@@ -1,0 +1,107 @@
+import server/scenarios { CommandResult, run_command, start_command, write_file }
+import ./samples { flip_bit, section, signed_image }
+
+fn sample_image() -> List<u8> {
+  signed_image(7, concat([
+    section("<LOADER>", "boot"),
+    "............",
+    section("<KERNEL>", section("<CONFIG>", "decoy")),
+    section("<CONFIG>", ""),
+    section("<RECOVR>", "r".repeat(1000)),
+  ]))
+}
+
+fn with_tool(scene: fn()) {
+  image = sample_image()
+  files: [(Str, [u8])] = [("key", "000102030405060708090a0b0c0d0e0f\r\n"), ("boot.img", image)]
+  scenarios.run(main, autostart: false, files: files, scene)
+}
+
+fn scan(image: [u8]) -> CommandResult {
+  write_file("other.img", image)
+  run_command("other.img --key key --min-counter 7")
+}
+
+fn refused(reason: Str) -> CommandResult {
+  CommandResult { exit_code: 1, stderr: "bootscan: refused: {reason}\n" }
+}
+
+fn trouble(reason: Str) -> CommandResult {
+  CommandResult { exit_code: 2, stderr: "bootscan: {reason}\n" }
+}
+
+test "an accepted image's sections are printed" with scenarios {
+  table_text = """
+    accepted: tag matches, counter 7, device minimum 5
+    section    marker at  payload at  size
+    loader    0x00000034  0x00000040     4
+    kernel    0x00000050  0x0000005c    17
+    config    0x0000006d  0x00000079     0
+    recovery  0x00000079  0x00000085  1000
+
+    """
+  with_tool(() => {
+    expect run_command("boot.img --key key --min-counter 5") == CommandResult { stdout: table_text }
+  })
+}
+
+test "an untrusted manifest is refused with its reason, and no table" with scenarios {
+  with_tool(() => {
+    expect scan("") == refused("the image ends after 0 of the manifest's 52 bytes")
+    expect scan("x".repeat(52))
+      == refused("it isn't a boot image, since it doesn't start with BOOTIMG1")
+    expect scan(signed_image(7, section("<LOADER>", ""), key: [9; 16]))
+      == refused("the manifest's tag doesn't match, so it was changed or signed with another key")
+    expect run_command("boot.img --key key --min-counter 8")
+      == refused("the anti-rollback counter is 7, below the device's minimum of 8")
+  })
+}
+
+test "an unsound body is refused with its reason, and no table" with scenarios {
+  with_tool(() => {
+    var image = sample_image()
+    expect scan(image[..52]) == refused("the image has no sections")
+    expect scan(image[..0x5b])
+      == refused("the image ends inside the length of the kernel section at 0x00000050")
+    expect scan(image[..0x60]) == refused(
+      "the kernel section at 0x00000050 has a length of 17, but the image ends after 4 of those bytes"
+    )
+    expect scan(signed_image(7, section("<CONFIG>", "").repeat(2)))
+      == refused("the config section appears at 0x00000034 and again at 0x00000040")
+
+    flip_bit(edit image, 0x100 * 8)
+    expect scan(image)
+      == refused("the bytes after the manifest don't match the digest that it was signed with")
+  })
+}
+
+test "a missing file or a bad key isn't a verdict on the image" with scenarios {
+  with_tool(() => {
+    expect run_command("x --key key --min-counter 0") == trouble("\"x\": no such file or folder")
+    expect run_command("boot.img --key y --min-counter 0")
+      == trouble("\"y\": no such file or folder")
+    for contents in ["", "0001020304", "0".repeat(64)] {
+      write_file("key", contents)
+      expect run_command("boot.img --key key --min-counter 0")
+        == trouble("the key file has to hold 32 hex digits on one line")
+    }
+  })
+}
+
+test "the minimum has to be given once, and fit in 32 bits" with scenarios {
+  option =
+    each("", "--min-counter -1", "--min-counter 4294967296", "--min-counter 9 --min-counter 0")
+  with_tool(() => {
+    outcome = run_command("boot.img --key key {option}".trim())
+    expect outcome.exit_code == 2 and outcome.stdout == ""
+    expect outcome.stderr.lines()[0].contains("--min-counter")
+  })
+}
+
+test "a table that can't be written isn't a success" with scenarios {
+  with_tool(() => {
+    process = start_command("boot.img --key key --min-counter 0")
+    process.close_output()
+    expect process.wait_for_exit(1m) == 2
+  })
+}
