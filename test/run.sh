@@ -1,0 +1,46 @@
+#!/bin/sh
+# Runs the built program, $PROGRAM, on images from an independent writer. It starts in an empty folder.
+set -eu
+
+make_image() { python3 "$(dirname "$0")/../demo/make_image.py" key "$@"; }
+
+# Checks an image, and compares the exit code and all that's printed with the expected ones.
+expect_scan() {
+  code=0
+  timeout 50 "$PROGRAM" "$1" --key "${key_file:-key}" --min-counter 7 > printed 2>&1 || code=$?
+  printf '%s\n' "$3" | diff - printed
+  [ "$code" = "$2" ] || { echo "$1: expected exit code $2, but got $code"; exit 1; }
+}
+
+echo 8f3a61c2d4e5079b1a2b3c4d5e6f7081 > key
+printf 'jump to <KERNEL>' > loader
+printf 'vmlinuz' > kernel
+make_image 7 loader=loader kernel=kernel > small.img
+small_table='accepted: tag matches, counter 7, device minimum 7
+section   marker at  payload at  size
+loader   0x00000034  0x00000040    16
+kernel   0x00000050  0x0000005c     7
+absent: config, recovery'
+expect_scan small.img 0 "$small_table"
+
+make_image 6 loader=loader > old.img
+expect_scan old.img 1 "bootscan: refused: the anti-rollback counter is 6, below the device's minimum of 7"
+
+# The image or the key may come down a pipe, even in pieces that split the manifest.
+{ head -c 20 small.img; sleep 0.2; tail -c +21 small.img; } | expect_scan /dev/stdin 0 "$small_table"
+cat key | (key_file=/dev/stdin; expect_scan small.img 0 "$small_table")
+
+# An endless file is turned away without being loaded.
+expect_scan /dev/zero 1 "bootscan: refused: it isn't a boot image, since it doesn't start with BOOTIMG1"
+(key_file=/dev/zero; expect_scan small.img 2 'bootscan: the key file has to hold 32 hex digits on one line')
+
+# 256 MiB, in which the payloads are all markers and the padding is all near misses.
+python3 -c "open('markers', 'wb').write(b'<CONFIG>' * (8 << 20))"
+python3 -c "open('misses', 'wb').write(b'<RECOVR<' * (8 << 20))"
+make_image 8 kernel=markers padding=misses recovery=markers padding=misses config=kernel loader=loader > large.img
+expect_scan large.img 0 'accepted: tag matches, counter 8, device minimum 7
+section    marker at  payload at      size
+kernel    0x00000034  0x00000040  67108864
+recovery  0x08000040  0x0800004c  67108864
+config    0x1000004c  0x10000058         7
+loader    0x1000005f  0x1000006b        16'
