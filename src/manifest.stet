@@ -38,6 +38,11 @@ pub Untrusted is Shown {
 
 // Returns the image's manifest, if it was signed with this key and its counter is high enough.
 pub fn check(image: [u8], key: SigningKey, minimum: u32) -> Manifest fails Untrusted {
+  claim succeeds == is_trusted(image, key, minimum)
+  claim if succeeds {
+    result.counter == image.load_le32(8) and result.body_digest == image[12..44]
+  }
+
   if image.size < size { fail :too_short(image.size) }
   if not image.starts_with(magic) { fail :wrong_magic }
   if siphash.siphash(key, image[..tag_at]) != image.load_le64(tag_at) { fail :wrong_tag }
@@ -45,4 +50,12 @@ pub fn check(image: [u8], key: SigningKey, minimum: u32) -> Manifest fails Untru
   counter = image.load_le32(counter_at)
   if counter < minimum { fail :rolled_back(counter, minimum) }
   Manifest { counter, body_digest: image[digest_at..tag_at] }
+}
+
+// The offsets are written out again here, so that a slip in a constant above fails the proof.
+pub spec fn is_trusted(image: [u8], key: SigningKey, minimum: u32) -> Bool {
+  image.size >= 52
+    and image[..8] == "BOOTIMG1".bytes
+    and image.load_le64(44) == siphash.siphash(key, image[..44])
+    and image.load_le32(8) >= minimum
 }

@@ -51,11 +51,19 @@ pub fn show_offset(offset: Int) -> Text { "0x{offset.hex(8)}" }
 // Returns the sections that start at or after the offset `from`, in the order that they appear.
 pub fn locate(image: [u8], from: Size) -> List<Section> fails Malformed {
   require from <= image.size
+  claim if succeeds { is_layout(image, from, result) }
 
-  searcher = marker_searcher()
   var sections = List<Section>(), resume_at = from
-  while searcher.find(image, resume_at) is some(found) {
-    section = read_section(image, Kind.all[found.index], found.start)
+  while next_marker(image, resume_at) is some((kind, start)) {
+    invariant from <= resume_at <= image.size
+    invariant every section in sections {
+      from <= section.start and end_of(section) <= resume_at and is_declared(image, section)
+    }
+
+    invariant are_distinct(sections)
+    invariant covers_markers(image, from, resume_at, sections)
+
+    section = read_section(image, kind, start)
     if sections.first_where(earlier => earlier.kind == section.kind) is some(first) {
       fail :repeated(section.kind, first.start, section.start)
     }
@@ -66,6 +74,17 @@ pub fn locate(image: [u8], from: Size) -> List<Section> fails Malformed {
 
   if sections.is_empty() { fail :no_sections }
   sections
+}
+
+fn next_marker(image: [u8], from: Size) -> (Kind, Size)? {
+  require from <= image.size
+  claim if result is some((kind, start)) { from <= start and has_marker(image, start, kind) }
+  claim every at in from..(if result is some((_, start)) { start } else { image.size }) {
+    every kind: Kind { not has_marker(image, at, kind) }
+  }
+
+  found = try marker_searcher().find(image, from)
+  (Kind.all[found.index], found.start)
 }
 
 // A match's index is the position of its kind in `Kind.all`.
@@ -82,3 +101,45 @@ fn read_section(image: [u8], kind: Kind, start: Size) -> Section fails Malformed
   if size > available { fail :cut_in_payload(section, available) }
   section
 }
+
+// Whether these are the sections of the image from the offset `from` on.
+pub spec fn is_layout(image: [u8], from: Int, sections: [Section]) -> Bool {
+  sections.size > 0
+    and (every section in sections { from <= section.start and is_declared(image, section) })
+    and are_distinct(sections)
+    and covers_markers(image, from, image.size, sections)
+}
+
+// Whether the image has this section's marker and length at its start, and all of its payload.
+spec fn is_declared(image: [u8], section: Section) -> Bool {
+  end_of(section) <= image.size
+    and has_marker(image, section.start, section.kind)
+    and image.load_le32(section.start + 8) == section.size
+}
+
+// Whether each section ends before any later one starts, and differs from it in kind.
+spec fn are_distinct(sections: [Section]) -> Bool {
+  every later in 0..sections.size {
+    every earlier in 0..later {
+      end_of(sections[earlier]) <= sections[later].start
+        and sections[earlier].kind != sections[later].kind
+    }
+  }
+}
+
+// Whether each marker that starts in `from..to` is part of one of the sections.
+spec fn covers_markers(image: [u8], from: Int, to: Int, sections: [Section]) -> Bool {
+  every at in from..to {
+    every kind: Kind {
+      if has_marker(image, at, kind) {
+        any section in sections { section.start <= at < end_of(section) }
+      }
+    }
+  }
+}
+
+spec fn has_marker(image: [u8], at: Int, kind: Kind) -> Bool {
+  0 <= at <= image.size - 8 and image[at..at + 8] == kind.marker.bytes
+}
+
+spec fn end_of(section: Section) -> Int { section.start + 12 + section.size }
