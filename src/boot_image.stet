@@ -18,10 +18,39 @@ pub Refusal is Shown {
 }
 
 pub fn inspect(image: [u8], key: SigningKey, minimum: u32) -> Accepted fails Refusal {
+  claim if succeeds {
+    is_authentic(image, key, minimum)
+      and result.counter == image.load_le32(8)
+      and sections.is_layout(image, 52, result.sections)
+  }
+
+  claim every layout: List<Section> {
+    if is_authentic(image, key, minimum) and sections.is_layout(image, 52, layout) { succeeds }
+  }
+
+  // Whoever follows the table never reads outside the image, or takes one byte for two things.
+  claim if succeeds {
+    every i, one in result.sections {
+      52 <= one.start < one.payload_start() <= one.end() <= image.size
+        and every j, other in result.sections {
+          i == j
+            or (one.kind != other.kind and (one.end() <= other.start or other.end() <= one.start))
+        }
+    }
+  }
+
+  claim never panics except [sections.marker_searcher]
+  claim terminates
+
   signed = manifest.check(image, key, minimum) catch reason { fail :untrusted(reason) }
 
   // This comes before the digest, so that the refusal of a truncated image says where it was cut.
   found = sections.locate(image, manifest.size) catch reason { fail :malformed(reason) }
   if sha256.sha256(image[manifest.size..])[..] != signed.body_digest { fail :body_changed }
   Accepted { counter: signed.counter, sections: found }
+}
+
+// Whether the manifest can be trusted, and was signed for this body.
+pub spec fn is_authentic(image: [u8], key: SigningKey, minimum: u32) -> Bool {
+  manifest.is_trusted(image, key, minimum) and image[12..44] == sha256.sha256(image[52..])[..]
 }

@@ -53,6 +53,11 @@ pub fn locate(image: [u8], from: Size) -> List<Section> fails Malformed {
   require from <= image.size
   claim if succeeds { is_layout(image, from, result) }
 
+  // An image that has a layout is never refused, and can't be read in two ways.
+  claim every layout: List<Section> {
+    if is_layout(image, from, layout) { succeeds and result == layout }
+  }
+
   var sections = List<Section>(), resume_at = from
   while next_marker(image, resume_at) is some((kind, start)) {
     invariant from <= resume_at <= image.size
@@ -62,6 +67,10 @@ pub fn locate(image: [u8], from: Size) -> List<Section> fails Malformed {
 
     invariant are_distinct(sections)
     invariant covers_markers(image, from, resume_at, sections)
+    invariant resume_at == if sections.last() is some(last) { end_of(last) } else { from }
+    invariant every layout: List<Section> {
+      if is_layout(image, from, layout) { sections.is_prefix_of(layout) }
+    }
 
     section = read_section(image, kind, start)
     if sections.first_where(earlier => earlier.kind == section.kind) is some(first) {
