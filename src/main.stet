@@ -31,6 +31,21 @@ fn read_image(path: Path, key: SigningKey, minimum: u32) -> List<u8> {
 }
 
 fn run(options: Options) {
+  claim if succeeds { io.write_stdout returned _ }
+
+  // Nothing is printed until the image that was read has passed, with the user's key and minimum.
+  claim before io.write_stdout(_) {
+    any boot_image.inspect(inspected, used_key, minimum) returned _ {
+      minimum == options.min_counter
+        and (any key_file.load(path) returned loaded {
+          path == options.key.path() and loaded == used_key
+        })
+        and (any read_image(path, _, _) returned bytes {
+          path == options.image.path() and bytes == inspected
+        })
+    }
+  }
+
   key = key_file.load(options.key.path())
   image = read_image(options.image.path(), key, options.min_counter)
   accepted = boot_image.inspect(image, key, options.min_counter)
@@ -42,6 +57,8 @@ fn stop(exit_code: u8, message: Str) -> u8 {
 }
 
 fn main() -> u8 {
+  claim if result == 0 { run never failed }
+
   options = cli.read<Options>("bootscan", reject_repeats: true) catch e { return cli.report(e) }
   run(options) catch failure {
     return match failure {
