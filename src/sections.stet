@@ -21,9 +21,17 @@ const header_size = marker_size + 4
 // `start` is the offset of the marker in the image, and `size` counts only the payload.
 pub data Section { kind: Kind, start: Size, size: u32 }
 
-pub fn Section.payload_start(self) -> Int { @start + header_size }
+pub fn Section.payload_start(self) -> Int {
+  claim result == @start + 12
 
-pub fn Section.end(self) -> Int { @payload_start() + @size }
+  @start + header_size
+}
+
+pub fn Section.end(self) -> Int {
+  claim result == end_of(self)
+
+  @payload_start() + @size
+}
 
 pub type Malformed =
   | no_sections
@@ -61,12 +69,16 @@ pub fn locate(image: [u8], from: Size) -> List<Section> fails Malformed {
   var sections = List<Section>(), resume_at = from
   while next_marker(image, resume_at) is some((kind, start)) {
     invariant from <= resume_at <= image.size
+
+    // What has been found is a layout of the bytes before `resume_at`.
     invariant every section in sections {
       from <= section.start and end_of(section) <= resume_at and is_declared(image, section)
     }
 
-    invariant are_distinct(sections)
+    invariant are_distinct(sections)  // A new section starts after all the others have ended.
     invariant covers_markers(image, from, resume_at, sections)
+
+    // Any layout has to have a section at the next marker, so it agrees with this one so far.
     invariant resume_at == if sections.last() is some(last) { end_of(last) } else { from }
     invariant every layout: List<Section> {
       if is_layout(image, from, layout) { sections.is_prefix_of(layout) }
