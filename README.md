@@ -1,3 +1,60 @@
 # bootscan
 
-Finds the sections of a boot image, and checks its manifest's tag and anti-rollback counter.
+Checks a boot image before it's flashed. It verifies the manifest's keyed tag, compares the anti-rollback counter with the device's minimum, and finds the loader, kernel, config and recovery sections. Then it prints a table of them, or refuses the image and says why.
+
+    bootscan IMAGE --key FILE --min-counter N
+
+The key file holds the build machine's key, as 32 hex digits on one line. The exit code is 0 if the image is accepted, 1 if it's refused, and 2 if it couldn't be checked or the table couldn't be written. Only an accepted image prints anything on standard output.
+
+## Try it
+
+`stet build` writes the program to tmp/main. demo/make_image.py writes a signed image, here with the counter 7.
+
+    $ stet build
+    $ echo 000102030405060708090a0b0c0d0e0f > tmp/key
+    $ printf 'jump to <KERNEL>' > tmp/loader
+    $ printf 'vmlinuz' > tmp/kernel
+    $ python3 demo/make_image.py tmp/key 7 loader=tmp/loader kernel=tmp/kernel > tmp/boot.img
+    $ tmp/main tmp/boot.img --key tmp/key --min-counter 5
+    accepted: tag matches, counter 7, device minimum 5
+    section   marker at  payload at  size
+    loader   0x00000034  0x00000040    16
+    kernel   0x00000050  0x0000005c     7
+    absent: config, recovery
+    $ tmp/main tmp/boot.img --key tmp/key --min-counter 8
+    bootscan: refused: the anti-rollback counter is 7, below the device's minimum of 8
+
+Offsets count from the start of the image, and a size is that of the payload, in bytes. The `<KERNEL>` inside the loader's payload was ignored.
+
+## The layout
+
+Numbers are unsigned and little-endian. An image starts with its manifest:
+
+| Offset | Bytes | Holds |
+|-:|-:|-|
+| 0 | 8 | `BOOTIMG1` |
+| 8 | 4 | the anti-rollback counter |
+| 12 | 32 | the SHA-256 digest of the body, which is all of the image from offset 52 on |
+| 44 | 8 | the tag: SipHash-2-4 of the 44 bytes above, under the key |
+
+The body has one to four sections, in any order, with each kind at most once. A section is an 8-byte marker (`<LOADER>`, `<KERNEL>`, `<CONFIG>` or `<RECOVR>`), a 4-byte length, and that many bytes of payload, which may be none. Padding may come before, between and after sections. It needs no alignment, and can be any bytes that hold no marker.
+
+Once its manifest has passed, an image is held in memory whole. One of 64 MiB takes 0.1 to 0.3 seconds, and one with the largest payload, 4 GiB, takes about 8.
+
+## What's proved
+
+For any bytes, key and minimum:
+- An image is accepted only if its tag matches the exact manifest bytes, its counter is at least the minimum, and its body matches the signed digest.
+- Each section that's found has its marker and length at that offset, and lies wholly within the image. No two overlap or have the same kind.
+- Every marker in the body either starts a section or starts inside one, and then it's ignored.
+- Every image that meets those rules and has a section passes the check.
+- The check always ends, and no image can crash it, short of running out of memory.
+- The command prints nothing on standard output until the image has passed with the given key and minimum. If it refuses the image, or can't read or write a file, it doesn't exit with 0.
+
+The proofs rely on the library's claims for its search and hashes. They don't say that SipHash or SHA-256 is hard to forge. That the four markers compile into a searcher is checked on every run.
+
+## What's only tested
+
+- Reading the options, the key file and the image, including an early look at the manifest that turns a wrong file away before it's loaded.
+- The text of the table, the spelling of the markers, which reason a refusal gives, and whether it exits with 1 or 2.
+- That the built program agrees with demo/make_image.py, which shares no code with it, on images of up to 256 MiB.
