@@ -8,6 +8,7 @@
 import extra/multi_search
 
 // No marker's end is the start of another, so padding can't join up with part of a real marker.
+// `padding_hides_no_section` proves that.
 pub table Kind | marker: Str {
   loader       | "<LOADER>"
   kernel       | "<KERNEL>"
@@ -121,6 +122,42 @@ fn read_section(image: [u8], kind: Kind, start: Size) -> Section fails Malformed
   available = image.size - section.payload_start()
   if size > available { fail :cut_in_payload(section, available) }
   section
+}
+
+// Padding can be any bytes that hold no whole marker, even if they end with part of one.
+pub proof fn padding_hides_no_section(image: [u8], from: Size, written: List<Section>) {
+  require written.size > 0 and are_distinct(written)
+  require every section in written { from <= section.start and is_declared(image, section) }
+  require padding_holds_no_marker(image, from, written)
+
+  claim is_layout(image, from, written)
+
+  prove every at in from..image.size {
+    every kind: Kind {
+      every section in written {
+        if has_marker(image, at, kind) { not (at < section.start < at + 8) }
+      }
+    }
+  } by {
+    markers_never_overlap(image, at, kind, section.start, section.kind)
+  }
+}
+
+proof fn markers_never_overlap(image: [u8], at: Int, kind: Kind, later_at: Int, later: Kind) {
+  claim if has_marker(image, at, kind) and has_marker(image, later_at, later) {
+    not (at < later_at < at + 8)
+  }
+}
+
+// Whether each marker has at least one byte in a section.
+spec fn padding_holds_no_marker(image: [u8], from: Int, sections: [Section]) -> Bool {
+  every at in from..image.size {
+    every kind: Kind {
+      if has_marker(image, at, kind) {
+        any section in sections { section.start < at + 8 and at < end_of(section) }
+      }
+    }
+  }
 }
 
 // Whether these are the sections of the image from the offset `from` on.

@@ -33,6 +33,12 @@ test "a marker that starts inside a payload and ends after it is ignored" {
   expect locate(image, 0) == [Section { kind: :loader, start: 0, size: u32(inside) }]
 }
 
+test "padding that ends with part of a marker doesn't hide the section after it" {
+  (partial, kind, kept) = (each(Kind.all), each(Kind.all), each(1..8))
+  image = concat([partial.marker.first_bytes(kept), section(kind.marker, "a")])
+  expect locate(image, 0) == [Section { kind, start: kept, size: 1 }]
+}
+
 test "a marker that starts before the search does is ignored" {
   image = concat([section("<LOADER>", ""), section("<KERNEL>", "")])
   expect locate(image, each(1..=12)) == [Section { kind: :kernel, start: 12, size: 0 }]
