@@ -39,6 +39,7 @@ pub fn inspect(image: [u8], key: SigningKey, minimum: u32) -> Accepted fails Ref
     }
   }
 
+  claim if fails reason { is_first_fault(image, key, minimum, reason) }
   claim never panics except [sections.marker_searcher]
   claim terminates
 
@@ -53,4 +54,16 @@ pub fn inspect(image: [u8], key: SigningKey, minimum: u32) -> Accepted fails Ref
 // Whether the manifest can be trusted, and was signed for this body.
 pub spec fn is_authentic(image: [u8], key: SigningKey, minimum: u32) -> Bool {
   manifest.is_trusted(image, key, minimum) and image[12..44] == sha256.sha256(image[52..])[..]
+}
+
+// Whether the reason is true of the image, and is its first fault in the order of NOTES.md.
+pub spec fn is_first_fault(image: [u8], key: SigningKey, minimum: u32, reason: Refusal) -> Bool {
+  match reason {
+    :untrusted(fault) => manifest.is_first_fault(image, key, minimum, fault)
+    :malformed(fault) =>
+      manifest.is_trusted(image, key, minimum) and sections.is_first_fault(image, 52, fault)
+    :body_changed => manifest.is_trusted(image, key, minimum)
+      and not is_authentic(image, key, minimum)
+      and any layout: List<Section> { sections.is_layout(image, 52, layout) }
+  }
 }

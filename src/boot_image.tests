@@ -68,3 +68,16 @@ test "a signature doesn't excuse a bad layout" {
   twice = section("<CONFIG>", "a").repeat(2)
   expect inspect(signed_image(1, twice), sample_key, 0) fails :malformed(:repeated(:config, 52, 65))
 }
+
+test "of several faults, the first in NOTES.md's order is the reason" {
+  twice = section("<CONFIG>", "a").repeat(2)
+  var image = concat([signed_image(3, "another body")[..52], twice, "<KERNEL>"])
+  expect inspect(image[..65], sample_key, 3) fails :body_changed
+  expect inspect(image, sample_key, 3) fails :malformed(:repeated(:config, 52, 65))
+  expect inspect(image, sample_key, 4) fails :untrusted(:rolled_back(3, 4))
+  expect inspect(image, [9; 16], 4) fails :untrusted(:wrong_tag)
+
+  flip_bit(edit image, 0)
+  expect inspect(image, [9; 16], 4) fails :untrusted(:wrong_magic)
+  expect inspect(image[..51], [9; 16], 4) fails :untrusted(:too_short(51))
+}

@@ -43,6 +43,8 @@ pub fn check(image: [u8], key: SigningKey, minimum: u32) -> Manifest fails Untru
     result.counter == image.load_le32(8) and result.body_digest == image[12..44]
   }
 
+  claim if fails reason { is_first_fault(image, key, minimum, reason) }
+
   if image.size < size { fail :too_short(image.size) }
   if not image.starts_with(magic) { fail :wrong_magic }
   if siphash.siphash(key, image[..tag_at]) != image.load_le64(tag_at) { fail :wrong_tag }
@@ -52,10 +54,24 @@ pub fn check(image: [u8], key: SigningKey, minimum: u32) -> Manifest fails Untru
   Manifest { counter, body_digest: image[digest_at..tag_at] }
 }
 
-// The offsets are written out again here, so that a slip in a constant above fails the proof.
+// The offsets are written out again from here on, so that a slip in a constant fails the proof.
 pub spec fn is_trusted(image: [u8], key: SigningKey, minimum: u32) -> Bool {
-  image.size >= 52
-    and image[..8] == "BOOTIMG1".bytes
-    and image.load_le64(44) == siphash.siphash(key, image[..44])
-    and image.load_le32(8) >= minimum
+  is_signed(image, key) and image.load_le32(8) >= minimum
+}
+
+// Whether the reason is true of the image, and none that comes before it in `Untrusted` is.
+pub spec fn is_first_fault(image: [u8], key: SigningKey, minimum: u32, reason: Untrusted) -> Bool {
+  match reason {
+    :too_short(image_size) => image_size == image.size and image.size < 52
+    :wrong_magic => image.size >= 52 and not has_manifest(image)
+    :wrong_tag => has_manifest(image) and not is_signed(image, key)
+    :rolled_back(counter, needed) =>
+      is_signed(image, key) and counter == image.load_le32(8) and counter < needed == minimum
+  }
+}
+
+spec fn has_manifest(image: [u8]) -> Bool { image.size >= 52 and image[..8] == "BOOTIMG1".bytes }
+
+spec fn is_signed(image: [u8], key: SigningKey) -> Bool {
+  has_manifest(image) and image.load_le64(44) == siphash.siphash(key, image[..44])
 }

@@ -67,6 +67,8 @@ pub fn locate(image: [u8], from: Size) -> List<Section> fails Malformed {
     if is_layout(image, from, layout) { succeeds and result == layout }
   }
 
+  claim if fails reason { is_first_fault(image, from, reason) }
+
   var sections = List<Section>(), resume_at = from
   while next_marker(image, resume_at) is some((kind, start)) {
     invariant from <= resume_at <= image.size
@@ -85,6 +87,7 @@ pub fn locate(image: [u8], from: Size) -> List<Section> fails Malformed {
       if is_layout(image, from, layout) { sections.is_prefix_of(layout) }
     }
 
+    prove is_sound_until(image, from, start, sections)
     section = read_section(image, kind, start)
     if sections.first_where(earlier => earlier.kind == section.kind) is some(first) {
       fail :repeated(section.kind, first.start, section.start)
@@ -168,9 +171,46 @@ pub spec fn is_layout(image: [u8], from: Int, sections: [Section]) -> Bool {
     and covers_markers(image, from, image.size, sections)
 }
 
+// Whether the reason is true of the image, and all that comes before the place it names is sound.
+pub spec fn is_first_fault(image: [u8], from: Int, reason: Malformed) -> Bool {
+  match reason {
+    :no_sections => every at in from..image.size {
+      every kind: Kind { not has_marker(image, at, kind) }
+    }
+    :cut_in_length(kind, start) => has_marker(image, start, kind)
+      and image.size < start + 12
+      and any earlier: List<Section> { is_sound_until(image, from, start, earlier) }
+    :cut_in_payload(section, available) => has_header(image, section)
+      and available == image.size - (section.start + 12)
+      and available < section.size
+      and any earlier: List<Section> { is_sound_until(image, from, section.start, earlier) }
+    :repeated(kind, first, second) => has_marker(image, second, kind)
+      and second + 12 <= image.size
+      and second + 12 + image.load_le32(second + 8) <= image.size
+      and any earlier: List<Section> {
+        is_sound_until(image, from, second, earlier)
+          and any section in earlier { section.kind == kind and section.start == first }
+      }
+  }
+}
+
+// Whether these are all the sections in `from..to`, and nothing there is at fault.
+spec fn is_sound_until(image: [u8], from: Int, to: Int, sections: [Section]) -> Bool {
+  from <= to
+    and (every section in sections {
+      from <= section.start and end_of(section) <= to and is_declared(image, section)
+    })
+    and are_distinct(sections)
+    and covers_markers(image, from, to, sections)
+}
+
 // Whether the image has this section's marker and length at its start, and all of its payload.
 spec fn is_declared(image: [u8], section: Section) -> Bool {
-  end_of(section) <= image.size
+  has_header(image, section) and end_of(section) <= image.size
+}
+
+spec fn has_header(image: [u8], section: Section) -> Bool {
+  section.start + 12 <= image.size
     and has_marker(image, section.start, section.kind)
     and image.load_le32(section.start + 8) == section.size
 }

@@ -71,6 +71,12 @@ test "a second section of any kind is refused" {
   expect locate(image, 0) fails :repeated(_, 0, 14)
 }
 
+test "a second section that's also cut short is refused for being cut" {
+  image = section("<CONFIG>", "ab").repeat(2)
+  expect locate(image[..25], 0) fails :cut_in_length(:config, 14)
+  expect locate(image[..27], 0) fails :cut_in_payload(Section { start: 14, .. }, 1)
+}
+
 const model_markers: List<(Text, Kind)> = [
   ("<LOADER>", :loader),
   ("<KERNEL>", :kernel),
@@ -78,8 +84,8 @@ const model_markers: List<(Text, Kind)> = [
   ("<RECOVR>", :recovery),
 ]
 
-// Follows SPEC.md one byte at a time, and returns none for an image that has to be refused.
-fn model(image: [u8]) -> List<Section>? {
+// Follows SPEC.md one byte at a time, and fails at the first fault that it meets.
+fn model(image: [u8]) -> List<Section> fails Malformed {
   var found = List<Section>(), at = 0
   while at < image.size {
     (_, kind) = model_markers.first_where(((marker, _)) => image[at..].starts_with(marker)) else {
@@ -87,14 +93,20 @@ fn model(image: [u8]) -> List<Section>? {
       continue
     }
 
-    if at + 12 > image.size { return none }
+    if at + 12 > image.size { fail :cut_in_length(kind, at) }
     size = [0, 1, 2, 3].sum(i => Int(image[at + 8 + i]) << (8 * i))
-    if at + 12 + size > image.size or found.any(other => other.kind == kind) { return none }
-    found.push(Section { kind, start: at, size: u32(size) })
+    declared = Section { kind, start: at, size: u32(size) }
+    if at + 12 + size > image.size { fail :cut_in_payload(declared, image.size - at - 12) }
+    for other in found {
+      if other.kind == kind { fail :repeated(kind, other.start, at) }
+    }
+
+    found.push(declared)
     at += 12 + size
   }
 
-  if found.is_empty() { none } else { found }
+  if found.is_empty() { fail :no_sections }
+  found
 }
 
 // A header's length is unrelated to what follows it, so payloads swallow and split later pieces.
@@ -112,9 +124,10 @@ test "agrees with a plain model" (pieces: List<Piece>, tail: Small) {
   }
 
   image.grow_by(tail, 0xff)
-  if model(image) is some(expected) {
-    expect locate(image, 0) == expected
-  } else {
-    expect locate(image, 0) fails _
+  expected = model(image) catch fault {
+    expect locate(image, 0) fails reason and reason == fault
+    return
   }
+
+  expect locate(image, 0) == expected
 }
