@@ -16,6 +16,6 @@
 
 ## Other rules
 - A refusal gives the first fault that's found, in this order: the manifest's size, its magic, its tag, its counter, the sections from first to last, and the digest. A section that's both cut short and a repeat is refused for being cut.
-- No message shows the key, any part of a bad key file, or the tag that would have matched.
+- No message shows the key, any part of a bad key file, or the tag that would have matched. A key may be typed in the wrong place, so no message repeats a file's name or an unknown option either. It says which file, or which argument by its number.
 - `--key` and `--min-counter` have no defaults, and giving either twice is an error.
 - A dump that has extra bytes after the image, such as erased flash, is refused, since the digest covers the padding too.

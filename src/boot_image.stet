@@ -51,6 +51,16 @@ pub fn inspect(image: [u8], key: SigningKey, minimum: u32) -> Accepted fails Ref
   Accepted { counter: signed.counter, sections: found }
 }
 
+// A verdict tells nothing of the key, or of the tag that it would give, except whether it matches.
+pub proof fn verdict_hides_key(image: [u8], key: SigningKey, other: SigningKey, minimum: u32) {
+  require manifest.is_signed(image, key) == manifest.is_signed(image, other)
+
+  claim if inspect(image, key, minimum) fails reason { inspect(image, other, minimum) fails reason }
+  claim if inspect(image, key, minimum) returns accepted {
+    inspect(image, other, minimum) == accepted
+  }
+}
+
 // Whether the manifest can be trusted, and was signed for this body.
 pub spec fn is_authentic(image: [u8], key: SigningKey, minimum: u32) -> Bool {
   manifest.is_trusted(image, key, minimum) and image[12..44] == sha256.sha256(image[52..])[..]

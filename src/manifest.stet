@@ -72,6 +72,6 @@ pub spec fn is_first_fault(image: [u8], key: SigningKey, minimum: u32, reason: U
 
 spec fn has_manifest(image: [u8]) -> Bool { image.size >= 52 and image[..8] == "BOOTIMG1".bytes }
 
-spec fn is_signed(image: [u8], key: SigningKey) -> Bool {
+pub spec fn is_signed(image: [u8], key: SigningKey) -> Bool {
   has_manifest(image) and image.load_le64(44) == siphash.siphash(key, image[..44])
 }
