@@ -1,6 +1,7 @@
 import codec
 import server/scenarios { CommandResult, run_command, start_command, write_file }
 import ./samples { flip_bit, section, signed_image }
+import ./sections { Kind }
 
 fn sample_image() -> List<u8> {
   signed_image(7, concat([
@@ -43,6 +44,50 @@ test "an accepted image's sections are printed" with scenarios {
     """
   with_tool(() => {
     expect run_command("boot.img --key key --min-counter 5") == CommandResult { stdout: table_text }
+  })
+}
+
+// Sizes are near powers of two, as those of pages, of real payloads and of the reader's chunks are.
+type Part { kind: Kind, padding: u8, power: Power, extra: Extra }
+type Power = Int where 0 <= it <= 16
+type Extra = Int where -1 <= it <= 1
+
+const written_kinds: List<(Text, Text)> = [
+  ("loader", "<LOADER>"),
+  ("kernel", "<KERNEL>"),
+  ("config", "<CONFIG>"),
+  ("recovery", "<RECOVR>"),
+]
+
+test "the table lists the sections that were written, and nothing else" (
+  first: Part,
+  others: List<Part>,
+  counters: (u32, u32),
+  key: SigningKey,
+) with scenarios {
+  (minimum, counter) = (min(counters.0, counters.1), max(counters.0, counters.1))
+  var body = List<u8>(), absent = written_kinds.map(((name, _)) => name)
+  var expected: List<Text> = [
+    "accepted: tag matches, counter {counter}, device minimum {minimum}",
+    "section marker at payload at size",
+  ]
+
+  for part in [first] + others {
+    (name, marker) = written_kinds[Int(part.kind)]
+    _ = absent.remove(absent.find(name) else continue)
+    body.grow_by(part.padding, 0xff)
+    (start, size) = (52 + body.size, (1 << part.power) + part.extra)
+    body.extend(section(marker, "p".repeat(size)))
+    expected.push("{name} 0x{start.hex(8)} 0x{(start + 12).hex(8)} {size}")
+  }
+
+  if not absent.is_empty() { expected.push("absent: {absent.join(", ")}") }
+  with_tool(() => {
+    write_file("key", codec.hex(key))
+    write_file("boot.img", signed_image(counter, body, key))
+    outcome = run_command("boot.img --key key --min-counter {minimum}")
+    expect outcome.exit_code == 0 and outcome.stderr == ""
+    expect outcome.stdout.lines().map(line => line.words().list().join(" ")) == expected
   })
 }
 
