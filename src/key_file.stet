@@ -20,6 +20,21 @@ pub BadKey is Shown {
 }
 
 pub fn load(path: Path) -> SigningKey fails BadKey {
+  claim never uses files except [files.read]
+  claim if succeeds {
+    any io.read(file, _) returned contents { file == path and spells(contents, result) }
+  }
+
+  // A file that could be read is turned down only if it holds no key.
+  claim if fails :unreadable(reason) {
+    any io.read(file, _) failed e { file == path and e.reason == reason }
+  }
+
+  claim if fails :malformed {
+    (any io.read(file, limit) failed e { file == path and limit >= 34 and e.reason is :too_large })
+      or any io.read(file, _) returned contents { file == path and not is_key_line(contents) }
+  }
+
   contents = io.read(path, max_file_size) catch e {
     fail if e.reason is :too_large { :malformed } else { :unreadable(e.reason) }
   }
@@ -28,6 +43,8 @@ pub fn load(path: Path) -> SigningKey fails BadKey {
 }
 
 fn parse(contents: [u8]) -> SigningKey? {
+  claim if result is some(key) { spells(contents, key) } else { not is_key_line(contents) }
+
   digits = contents.strip_suffix("\r\n") else contents.strip_suffix("\n") else contents
   bytes = try codec.from_hex(digits)
   if bytes.size != 16 { return none }
@@ -35,4 +52,14 @@ fn parse(contents: [u8]) -> SigningKey? {
   var key = [u8(0); 16]
   key[..].copy_from(bytes)
   key
+}
+
+pub spec fn spells(contents: [u8], key: SigningKey) -> Bool {
+  is_key_line(contents) and codec.hex_decoded(contents[..32]) is some(bytes) and bytes == key[..]
+}
+
+spec fn is_key_line(contents: [u8]) -> Bool {
+  contents.size >= 32
+    and codec.is_hex(contents[..32])
+    and (contents.size == 32 or contents[32..] == "\n".bytes or contents[32..] == "\r\n".bytes)
 }
