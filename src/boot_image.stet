@@ -61,6 +61,11 @@ pub proof fn verdict_hides_key(image: [u8], key: SigningKey, other: SigningKey, 
   }
 }
 
+pub spec fn is_sound(image: [u8], key: SigningKey, minimum: u32) -> Bool {
+  is_authentic(image, key, minimum)
+    and any layout: List<Section> { sections.is_layout(image, 52, layout) }
+}
+
 // Whether the manifest can be trusted, and was signed for this body.
 pub spec fn is_authentic(image: [u8], key: SigningKey, minimum: u32) -> Bool {
   manifest.is_trusted(image, key, minimum) and image[12..44] == sha256.sha256(image[52..])[..]

@@ -3,8 +3,9 @@ import cli
 import io
 import system { FsError }
 import ./boot_image { Refusal }
+import ./image_file
 import ./key_file { BadKey }
-import ./manifest { SigningKey }
+import ./manifest { Untrusted }
 import ./report
 
 const exit_refused: u8 = 1
@@ -43,14 +44,6 @@ Failure is Shown {
 // These two write every message, and neither is given the key or a file's contents.
 claim never uses Log except [report_failure, report_usage]
 
-// Looks at the manifest first, so that a wrong file, such as a whole disk, is never loaded.
-fn read_image(path: Path, key: SigningKey, minimum: u32) -> List<u8> {
-  var input = io.reader(path)
-  _ = input.fill(manifest.size)
-  _ = manifest.check(input.buffered(), key, minimum) catch reason { fail Refusal.untrusted(reason) }
-  input.read_all()
-}
-
 fn run(options: Options) fails Failure {
   claim if succeeds { io.write_stdout returned _ }
 
@@ -61,16 +54,18 @@ fn run(options: Options) fails Failure {
         and (any key_file.load(path) returned loaded {
           path == options.key.path() and loaded == used_key
         })
-        and (any read_image(path, _, _) returned bytes {
+        and (any image_file.load(path, _, _) returned bytes {
           path == options.image.path() and bytes == inspected
         })
     }
   }
 
+  claim if fails failure { is_real(failure, options) }
+
   key = key_file.load(options.key.path()) catch reason { fail :bad_key(reason) }
-  image = read_image(options.image.path(), key, options.min_counter) catch failure {
+  image = image_file.load(options.image.path(), key, options.min_counter) catch failure {
     fail match failure {
-      Refusal(reason) => :refused(reason)
+      Untrusted(reason) => :refused(:untrusted(reason))
       io.Error(e) => :unreadable_image(e.reason)
     }
   }
@@ -103,4 +98,31 @@ fn main() -> u8 {
   options = cli.read<Options>("bootscan", reject_repeats: true) catch e { return report_usage(e) }
   run(options) catch failure { return report_failure(failure) }
   0
+}
+
+// Whether the failure is true of the files that the options name.
+spec fn is_real(failure: Failure, options: Options) -> Bool {
+  match failure {
+    :refused(reason) => any key_file.load(path) returned key {
+      path == options.key.path() and every image: List<u8> {
+        if is_in_file(image, options.image.path()) {
+          not boot_image.is_sound(image, key, options.min_counter)
+            and boot_image.is_first_fault(image, key, options.min_counter, reason)
+        }
+      }
+    }
+    :bad_key(reason) => any key_file.load(path) failed problem {
+      path == options.key.path() and problem == reason
+    }
+    :unreadable_image(reason) => any image_file.load(path, _, _) failed problem {
+      path == options.image.path() and problem is io.Error(e) and e.reason == reason
+    }
+    :unwritten_table(reason) => any io.write_stdout(_) failed e { e.reason == reason }
+  }
+}
+
+// Whether every read of the file has agreed with these bytes, as it does unless the file changes.
+spec fn is_in_file(image: [u8], path: Path) -> Bool {
+  io.holds(path.display(), image)
+    and every image_file.load(file, _, _) returned bytes { file != path or bytes == image }
 }

@@ -1,5 +1,6 @@
 import codec
 import server/scenarios { CommandResult, run_command, start_command, write_file }
+import ./manifest { SigningKey }
 import ./samples { flip_bit, section, signed_image }
 import ./sections { Kind }
 
@@ -91,6 +92,19 @@ test "the table lists the sections that were written, and nothing else" (
   })
 }
 
+test "the command accepts a counter that equals the minimum, and refuses the one below it" (
+  counter: u32,
+) with scenarios {
+  with_tool(() => {
+    write_file("boot.img", signed_image(counter, section("<KERNEL>", "")))
+    expect run_command("boot.img --key key --min-counter {counter}").exit_code == 0
+    if counter.checked_add(1) is some(higher) {
+      expect run_command("boot.img --key key --min-counter {higher}")
+        == refused("the anti-rollback counter is {counter}, below the device's minimum of {higher}")
+    }
+  })
+}
+
 test "an untrusted manifest is refused with its reason, and no table" with scenarios {
   with_tool(() => {
     expect scan("") == refused("the image ends after 0 of the manifest's 52 bytes")
@@ -132,6 +146,22 @@ test "a missing file or a bad key isn't a verdict on the image" with scenarios {
       expect run_command("boot.img --key key --min-counter 0")
         == trouble("the key file has to hold 32 hex digits on one line")
     }
+  })
+}
+
+test "a read or a write that fails isn't a verdict on the image" with scenarios {
+  with_tool(() => {
+    // This takes the reader several chunks.
+    write_file("boot.img", signed_image(7, section("<KERNEL>", "k".repeat(20_000))))
+    accepted = run_command("boot.img --key key --min-counter 7")
+    expect accepted.exit_code == 0
+
+    simulate(only: [:error], () => {
+      outcome = run_command("boot.img --key key --min-counter 7")
+      steps = ["read the key file", "read the image", "write the table"]
+      expect outcome == accepted
+        or steps.any(step => outcome == trouble("can't {step}: the system reported an error"))
+    })
   })
 }
 

@@ -1,0 +1,36 @@
+// Reads an image from a file or a pipe.
+import io
+import system
+import ./manifest { SigningKey, Untrusted }
+
+// Looks at the manifest first, so that a wrong file, such as a whole disk, is never loaded.
+pub fn load(path: Path, key: SigningKey, minimum: u32) -> List<u8> fails Untrusted | io.Error {
+  claim never uses files except [files.read]
+
+  // The image is the whole file, from its first byte and with no limit on its size.
+  claim before io.reader(file) { file == path }
+  claim before io.Reader.read_all(input, limit) {
+    input.name == path.display()
+      and input.position() == 0
+      and input.end == system.no_limit
+      and limit == system.no_limit
+  }
+
+  claim if succeeds { io.Reader.read_all returned result }
+
+  // The early look refuses only what a check of the whole file would, and for the same reason.
+  claim every contents: List<u8> {
+    if io.holds(path.display(), contents) and fails Untrusted(reason) {
+      manifest.is_first_fault(contents, key, minimum, reason)
+    }
+  }
+
+  claim if fails io.Error(e) {
+    io.reader failed e or io.Reader.fill failed e or io.Reader.read_all failed e
+  }
+
+  var input = io.reader(path)
+  _ = input.fill(manifest.size)
+  _ = manifest.check(input.buffered(), key, minimum)
+  input.read_all()
+}
