@@ -13,9 +13,12 @@
 4. A marker inside a section's payload is never taken for a section, and no marker between sections is missed.
 5. The sections that I'm shown never overlap, lie wholly within the image, and have each kind at most once.
 6. A sound image is always accepted, and any other is refused with a reason, and never with a crash.
+7. When I ask for an image to be checked, the exit code is 0 only if it was accepted and its table was written.
+8. The table shows the counter and the sections that the image has, and no others.
 
 ## Other rules
 - A refusal gives the first fault that's found, in this order: the manifest's size, its magic, its tag, its counter, the sections from first to last, and the digest. A section that's both cut short and a repeat is refused for being cut.
 - No message shows the key, any part of a bad key file, or the tag that would have matched. A key may be typed in the wrong place, so no message repeats a file's name or an unknown option either. It says which file, or which argument by its number.
 - `--key` and `--min-counter` have no defaults, and giving either twice is an error.
+- `--help` and `-h` exit with 0 only when given alone. With any other argument they're an error, so that a script can't take help for acceptance.
 - A dump that has extra bytes after the image, such as erased flash, is refused, since the digest covers the padding too.

@@ -7,6 +7,7 @@ import ./image_file
 import ./key_file { BadKey }
 import ./manifest { Untrusted }
 import ./report
+import ./sections
 
 const exit_refused: u8 = 1
 const exit_trouble: u8 = 2
@@ -45,22 +46,12 @@ Failure is Shown {
 claim never uses Log except [report_failure, report_usage]
 
 fn run(options: Options) fails Failure {
-  claim if succeeds { io.write_stdout returned _ }
+  claim if succeeds { has_accepted(options) }
+  claim if fails failure { is_real(failure, options) }
 
   // Nothing is printed until the image that was read has passed, with the user's key and minimum.
-  claim before io.write_stdout(_) {
-    any boot_image.inspect(inspected, used_key, minimum) returned _ {
-      minimum == options.min_counter
-        and (any key_file.load(path) returned loaded {
-          path == options.key.path() and loaded == used_key
-        })
-        and (any image_file.load(path, _, _) returned bytes {
-          path == options.image.path() and bytes == inspected
-        })
-    }
-  }
-
-  claim if fails failure { is_real(failure, options) }
+  claim never uses Stdout except [io.write_stdout]
+  claim before io.write_stdout(text) { is_table_for(text, options) }
 
   key = key_file.load(options.key.path()) catch reason { fail :bad_key(reason) }
   image = image_file.load(options.image.path(), key, options.min_counter) catch failure {
@@ -85,19 +76,82 @@ fn report_failure(failure: Failure) -> u8 {
 }
 
 fn report_usage(e: cli.Error) -> u8 {
-  if e.reason is not :unknown_option { return cli.report(e) }
+  match e.reason {
+    // Help exits with 0, which a script that meant to check an image would take for acceptance.
+    :help if Env.args().size > 1 => report_invalid("--help can't be given with other arguments")
 
-  // The library would repeat the option, which may be `--key` and the key run together.
-  position = e.position else panic("an unknown option has a position")
-  cli.report(cli.invalid("bootscan", "argument {position + 1} is an unknown option"))
+    // The library would repeat the option, which may be `--key` and the key run together.
+    :unknown_option => {
+      position = e.position else panic("an unknown option has a position")
+      report_invalid("argument {position + 1} is an unknown option")
+    }
+    else => cli.report(e)
+  }
 }
 
-fn main() -> u8 {
-  claim if result == 0 { run never failed }
+fn report_invalid(message: LogLine) -> u8 { cli.report(cli.invalid("bootscan", message)) }
 
-  options = cli.read<Options>("bootscan", reject_repeats: true) catch e { return report_usage(e) }
+fn main() -> u8 {
+  // A flashing script looks only at the exit code.
+  claim if result == 0 {
+    was_only_asked_for_help() or any cli.read<Options> returned options { has_accepted(options) }
+  }
+
+  claim if result == 1 {
+    any run failed :refused(_) { true }
+  }
+
+  claim Exit.quit never called
+
+  // A valid command line is always run, and the exit code and the message tell how that ended.
+  claim cli.read<Options> failed _ or run called
+  claim before run(given) {
+    any cli.read<Options> returned options { options == given }
+  }
+
+  claim if run returned _ { result == 0 }
+  claim every run failed failure {
+    result == if failure is :refused(_) { 1 } else { 2 }
+  }
+
+  claim after run failed failure { report_failure(failure) called }
+
+  claim never uses Stdout except [run, cli.read, cli.report]
+
+  options = cli.read<Options>("bootscan", reject_repeats: true, prints_help: false) catch e {
+    return report_usage(e)
+  }
+
   run(options) catch failure { return report_failure(failure) }
   0
+}
+
+spec fn was_only_asked_for_help() -> Bool {
+  (any cli.read<Options> failed e { e.reason is :help })
+    and any Env.args returned args { args.size <= 1 }
+}
+
+// Whether all that has been printed is the table of an image that passed.
+spec fn has_accepted(options: Options) -> Bool {
+  io.printed() is some(text) and is_table_for(text, options)
+}
+
+// Whether the image that the options name has passed with their key and minimum, and this text was
+// rendered from its counter and all of its sections.
+spec fn is_table_for(text: [u8], options: Options) -> Bool {
+  any key_file.load(key_path) returned key {
+    any image_file.load(image_path, _, _) returned image {
+      any report.render(shown, minimum) returned rendered {
+        key_path == options.key.path()
+          and image_path == options.image.path()
+          and minimum == options.min_counter
+          and boot_image.is_authentic(image, key, minimum)
+          and shown.counter == image.load_le32(8)
+          and sections.is_layout(image, 52, shown.sections)
+          and text == rendered.bytes
+      }
+    }
+  }
 }
 
 // Whether the failure is true of the files that the options name.

@@ -232,6 +232,24 @@ test "the minimum has to be given once, and fit in 32 bits" with scenarios {
   })
 }
 
+test "help exits with 0 only if nothing else was asked for" with scenarios {
+  help = each("-h", "--help")
+  with_tool(() => {
+    alone = run_command(help)
+    expect alone.exit_code == 0 and alone.stderr == ""
+    expect alone.stdout.starts_with("usage: bootscan [options] IMAGE\n")
+
+    // In the first of these, a script has passed on the name of an image.
+    for others in [
+      "{help} --key key --min-counter 8",
+      "boot.img --key key --min-counter 8 {help}",
+    ] {
+      expect run_command(others)
+        == trouble("--help can't be given with other arguments (see --help)")
+    }
+  })
+}
+
 test "a table that can't be written isn't a success" with scenarios {
   with_tool(() => {
     process = start_command("boot.img --key key --min-counter 0")
