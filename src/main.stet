@@ -42,8 +42,13 @@ Failure is Shown {
   }
 }
 
-// These two write every message, and neither is given the key or a file's contents.
+// Two functions write every message. Neither can read a file, and each is given only a failure.
 claim never uses Log except [report_failure, report_usage]
+claim never uses files except [key_file.load, image_file.load]
+claim never uses key_file.load except [run]
+claim never uses image_file.load except [run]
+claim before report_failure(failure) { run failed failure }
+claim before report_usage(e) { cli.read<Options> failed e }
 
 fn run(options: Options) fails Failure {
   claim if succeeds { has_accepted(options) }
