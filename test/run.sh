@@ -26,9 +26,17 @@ expect_scan small.img 0 "$small_table"
 make_image 6 loader=loader > old.img
 expect_scan old.img 1 "bootscan: refused: the anti-rollback counter is 6, below the device's minimum of 7"
 
+# A script that passes on the wrong thing gets neither exit code 0 nor its key in the log.
+expect_scan -h 2 "bootscan: --help can't be given with other arguments (see --help)"
+(key_file=$(cat key); expect_scan small.img 2 "bootscan: can't read the key file: no such file or folder")
+
 # The image or the key may come down a pipe, even in pieces that split the manifest.
 { head -c 20 small.img; sleep 0.2; tail -c +21 small.img; } | expect_scan /dev/stdin 0 "$small_table"
 cat key | (key_file=/dev/stdin; expect_scan small.img 0 "$small_table")
+
+# A pipe whose writer stopped early isn't taken for a whole image.
+head -c 80 small.img | expect_scan /dev/stdin 1 \
+  "bootscan: refused: the bytes after the manifest don't match the digest that it was signed with"
 
 # An endless file is turned away without being loaded.
 expect_scan /dev/zero 1 "bootscan: refused: it isn't a boot image, since it doesn't start with BOOTIMG1"
