@@ -4,7 +4,7 @@ Checks a boot image before it's flashed. It verifies the manifest's keyed tag, c
 
     bootscan IMAGE --key FILE --min-counter N
 
-The key file holds the build machine's key, as 32 hex digits on one line. The exit code is 0 if the image is accepted, 1 if it's refused, and 2 if it couldn't be checked or the table couldn't be written. Only an accepted image prints anything on standard output.
+The key file holds the build machine's key, as 32 hex digits on one line. The exit code is 0 if the image is accepted, 1 if it's refused, and 2 if it couldn't be checked or the table couldn't be written. Only an accepted image prints anything on standard output. The one exception to both is `bootscan --help`, with no other argument, which prints the usage and exits with 0.
 
 ## Try it
 
@@ -43,18 +43,31 @@ Once its manifest has passed, an image is held in memory whole. One of 64 MiB ta
 
 ## What's proved
 
-For any bytes, key and minimum:
+Of the check, for any bytes, key and minimum:
 - An image is accepted only if its tag matches the exact manifest bytes, its counter is at least the minimum, and its body matches the signed digest.
 - Each section that's found has its marker and length at that offset, and lies wholly within the image. No two overlap or have the same kind.
 - Every marker in the body either starts a section or starts inside one, and then it's ignored.
-- Every image that meets those rules and has a section passes the check.
+- Every image that meets those rules and has a section passes the check. Padding that holds no whole marker can't spoil that, since two markers can never overlap.
+- A refusal's reason is true of the image, with the offsets and numbers that it gives, and is the first fault in NOTES.md's order.
+- The verdict depends on the key only by whether the tag matches. So it gives away neither the key nor the tag that would have matched.
 - The check always ends, and no image can crash it, short of running out of memory.
-- The command prints nothing on standard output until the image has passed with the given key and minimum. If it refuses the image, or can't read or write a file, it doesn't exit with 0.
 
-The proofs rely on the library's claims for its search and hashes. They don't say that SipHash or SHA-256 is hard to forge. That the four markers compile into a searcher is checked on every run.
+Of the command:
+- It exits with 0 only if the named image passed with the given key and minimum, and its table is all that was printed, or if help alone was asked for. It prints no table before then.
+- The table's heading has the image's counter and the given minimum. Its rows have the kind, offsets and size of each section, in order, and it calls just the other kinds absent.
+- It exits with 1 only if the image isn't sound, and the reason is then the file's first fault, even when an early look at the manifest turns the file away. This supposes that the file doesn't change while it's read.
+- Once its command line has been read, it accepts any sound image, unless a read or a write fails or the key file holds no key. Those exit with 2.
+- The key is the one that the key file's 32 hex digits spell.
+- Messages come from two functions, which can't read a file. One is given only the reason for a refusal, or which file failed and how, with no file's name. The other is given only the command line's error.
+
+The proofs stop at the library. They rely on its claims for the search, the hashes and hex, and take what it returns as the command line's options and a file's bytes. They don't say that SipHash or SHA-256 is hard to forge, or anything about timing. Outside the check, they don't rule out a crash, which never exits with 0 or 1.
+
+That the four markers compile into a searcher is checked on every run that searches.
 
 ## What's only tested
 
-- Reading the options, the key file and the image, including an early look at the manifest that turns a wrong file away before it's loaded.
-- The text of the table, the spelling of the markers, which reason a refusal gives, and whether it exits with 1 or 2.
+- Reading the options, and that a message about them doesn't repeat a key that was typed among them.
+- The wording of each message, and that it shows its reason's numbers in the right places.
+- That the library lays the table's rows out as lines and columns, and the spelling of the markers and of the kinds' names.
+- Reading from files and pipes, with reads and writes that fail, and that a wrong file is turned away before it's loaded.
 - That the built program agrees with demo/make_image.py, which shares no code with it, on images of up to 256 MiB.
