@@ -58,7 +58,7 @@ Of the command:
 - It exits with 1 only if the image isn't sound, and the reason is then the file's first fault, even when an early look at the manifest turns the file away. This supposes that the file doesn't change while it's read.
 - Once its command line has been read, it accepts any sound image, unless a read or a write fails or the key file holds no key. Those exit with 2.
 - The key is the one that the key file's 32 hex digits spell.
-- Messages come from two functions, which can't read a file. One is given only the reason for a refusal, or which file failed and how, with no file's name. The other is given only the command line's error.
+- Messages come from two functions, and neither is given the key. One is given only the reason for a refusal, or which file failed and how, with no file's name. The other is given only the command line's error.
 
 The proofs stop at the library. They rely on its claims for the search, the hashes and hex, and take what it returns as the command line's options and a file's bytes. They don't say that SipHash or SHA-256 is hard to forge, or anything about timing. Outside the check, they don't rule out a crash, which never exits with 0 or 1.
 

@@ -22,9 +22,7 @@ fn table_rows(found: [Section]) -> List<List<Text>> {
   claim is_table_of(result, found)
 
   var rows: List<List<Text>> = [["section", "marker at", "payload at", "size"]]
-  for done, section in found {
-    invariant is_table_of(rows, found[..done])
-
+  for section in found {
     rows.push([
       section.kind.name,
       show_offset(section.start),

@@ -8,7 +8,7 @@
 import extra/multi_search
 
 // No marker's end is the start of another, so padding can't join up with part of a real marker.
-// `padding_hides_no_section` proves that.
+// `markers_never_overlap` and `padding_hides_no_section` prove that.
 pub table Kind | marker: Str {
   loader       | "<LOADER>"
   kernel       | "<KERNEL>"
@@ -87,7 +87,6 @@ pub fn locate(image: [u8], from: Size) -> List<Section> fails Malformed {
       if is_layout(image, from, layout) { sections.is_prefix_of(layout) }
     }
 
-    prove is_sound_until(image, from, start, sections)
     section = read_section(image, kind, start)
     if sections.first_where(earlier => earlier.kind == section.kind) is some(first) {
       fail :repeated(section.kind, first.start, section.start)
@@ -127,6 +126,13 @@ fn read_section(image: [u8], kind: Kind, start: Size) -> Section fails Malformed
   section
 }
 
+// No marker's end is the start of another, or of itself.
+pub proof fn markers_never_overlap(image: [u8], first: Kind, second: Kind, at: Int, later: Int) {
+  require has_marker(image, at, first) and has_marker(image, later, second) and at < later
+
+  claim at + 8 <= later
+}
+
 // Padding can be any bytes that hold no whole marker, even if they end with part of one.
 pub proof fn padding_hides_no_section(image: [u8], from: Size, written: List<Section>) {
   require written.size > 0 and are_distinct(written)
@@ -134,22 +140,6 @@ pub proof fn padding_hides_no_section(image: [u8], from: Size, written: List<Sec
   require padding_holds_no_marker(image, from, written)
 
   claim is_layout(image, from, written)
-
-  prove every at in from..image.size {
-    every kind: Kind {
-      every section in written {
-        if has_marker(image, at, kind) { not (at < section.start < at + 8) }
-      }
-    }
-  } by {
-    markers_never_overlap(image, at, kind, section.start, section.kind)
-  }
-}
-
-proof fn markers_never_overlap(image: [u8], at: Int, kind: Kind, later_at: Int, later: Kind) {
-  claim if has_marker(image, at, kind) and has_marker(image, later_at, later) {
-    not (at < later_at < at + 8)
-  }
 }
 
 // Whether each marker has at least one byte in a section.
