@@ -108,6 +108,9 @@ fn main() -> u8 {
 
   claim Exit.quit never called
 
+  // A crash would leave the image with no verdict, and its message could show the key.
+  claim never panics except [sections.marker_searcher, report_usage]
+
   // A valid command line is always run, and the exit code and the message tell how that ended.
   claim cli.read<Options> failed _ or run called
   claim before run(given) {
