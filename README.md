@@ -57,6 +57,7 @@ Of the command:
 - The table's heading has the image's counter and the given minimum. Its rows have the kind, offsets and size of each section, in order, and it calls just the other kinds absent.
 - It exits with 1 only if the image isn't sound, and the reason is then the file's first fault, even when an early look at the manifest turns the file away. This supposes that the file doesn't change while it's read.
 - Once its command line has been read, it accepts any sound image, unless a read or a write fails or the key file holds no key. Those exit with 2.
+- It loads the whole file only after the manifest has passed.
 - It can't crash, short of running out of memory. Printing the help or a command line's error is left out of this.
 - The key is the one that the key file's 32 hex digits spell.
 - Messages come from two functions, and neither is given the key. One is given only the reason for a refusal, or which file failed and how, with no file's name. The other is given only the command line's error.
@@ -70,5 +71,5 @@ That the four markers compile into a searcher is checked on every run that searc
 - Reading the options, and that a message about them doesn't crash or repeat a key that was typed among them.
 - The wording of each message, and that it shows its reason's numbers in the right places.
 - That the library lays the table's rows out as lines and columns, and the spelling of the markers and of the kinds' names.
-- Reading from files and pipes, with reads and writes that fail, and that a wrong file is turned away before it's loaded.
+- Reading from files and pipes, with reads and writes that fail, and that an early refusal leaves the rest of a pipe unread.
 - That the built program agrees with demo/make_image.py, which shares no code with it, on images of up to 256 MiB.

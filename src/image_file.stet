@@ -18,6 +18,10 @@ pub fn load(path: Path, key: SigningKey, minimum: u32) -> List<u8> fails Untrust
 
   claim if succeeds { io.Reader.read_all returned result }
 
+  // The rest is loaded only once the bytes at hand have shown a manifest that can be trusted.
+  claim before io.Reader.fill(_, wanted) { wanted <= 52 }
+  claim before io.Reader.read_all(input, _) { manifest.is_trusted(input.buffered(), key, minimum) }
+
   // The early look refuses only what a check of the whole file would, and for the same reason.
   claim every contents: List<u8> {
     if io.holds(path.display(), contents) and fails Untrusted(reason) {

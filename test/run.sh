@@ -42,6 +42,18 @@ head -c 80 small.img | expect_scan /dev/stdin 1 \
 expect_scan /dev/zero 1 "bootscan: refused: it isn't a boot image, since it doesn't start with BOOTIMG1"
 (key_file=/dev/zero; expect_scan small.img 2 'bootscan: the key file has to hold 32 hex digits on one line')
 
+# So is one whose manifest is forged or too old. Its writer is cut off long before it has finished.
+expect_early_refusal() {
+  { cat "$1"; head -c 64M /dev/zero 2> /dev/null && touch loaded; } | expect_scan /dev/stdin 1 "$2"
+  [ ! -e loaded ] || { echo "$1: all of the pipe was read"; exit 1; }
+}
+
+{ head -c 44 small.img; printf 'bad tag!'; } > forged.img
+expect_early_refusal forged.img \
+  "bootscan: refused: the manifest's tag doesn't match, so it was changed or signed with another key"
+expect_early_refusal old.img \
+  "bootscan: refused: the anti-rollback counter is 6, below the device's minimum of 7"
+
 # 256 MiB, in which the payloads are all markers and the padding is all near misses.
 python3 -c "open('markers', 'wb').write(b'<CONFIG>' * (8 << 20))"
 python3 -c "open('misses', 'wb').write(b'<RECOVR<' * (8 << 20))"
