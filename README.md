@@ -60,6 +60,7 @@ Of the command:
 - It loads the whole file only after the manifest has passed.
 - It can't crash, short of running out of memory. Printing the help or a command line's error is left out of this.
 - The key is the one that the key file's 32 hex digits spell.
+- Each refusal, bad key file and failed read or write gets a message.
 - Messages come from two functions, and neither is given the key. One is given only the reason for a refusal, or which file failed and how, with no file's name. The other is given only the command line's error.
 
 The proofs stop at the library. They rely on its claims for the search, the hashes and hex, and take what it returns as the command line's options and a file's bytes. They don't say that SipHash or SHA-256 is hard to forge, or anything about timing.

@@ -76,6 +76,8 @@ fn run(options: Options) fails Failure {
 }
 
 fn report_failure(failure: Failure) -> u8 {
+  claim io.report called  // No failure is silent.
+
   exit_code = if failure is :refused(_) { exit_refused } else { exit_trouble }
   io.report(exit_code, "bootscan: {system.unquoted_line("{failure}")}")
 }
