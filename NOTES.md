@@ -3,8 +3,10 @@
 ## Open questions
 - **What is the team's layout, byte for byte?** SPEC.md gives no markers, widths or byte order, so this program defines them, in README.md. Images that were built to another layout are refused.
 - **Should the manifest vouch for the sections?** SPEC.md only asks for a tag over the manifest. With that alone, anyone could put a new manifest in front of an old kernel and get past the counter. So the manifest here holds a SHA-256 digest of all that follows it, and an image that doesn't match it is refused.
-- **Must an image have all four sections?** SPEC.md says "at most once", so a kind may be absent, and the table says so. An image with no section at all is refused.
-- **Is a 64-bit tag enough?** SPEC.md advises SipHash, whose own documentation says that it's too short for signing. Also, whoever has the key to check an image can sign one.
+- **Must an image have all four sections?** SPEC.md says "at most once", so a kind may be absent, and the table says so. An image with no section at all is refused. So if a build misspells the kernel's marker, or makes the length before it one byte too long, its signed image is accepted with exit code 0, and only `absent: kernel` shows it. Requiring some kinds would catch both.
+- **Is a 64-bit tag enough?** SPEC.md advises SipHash, whose own documentation says that it's too short for signing. Also, whoever has the key to check an image can sign one. The library also says that no cryptographer has read its SipHash or its SHA-256, and calls the latter experimental.
+- **How large can an image be?** SPEC.md sets no limit, so a file that starts with a good manifest is loaded whole. If it doesn't fit in memory, as a dump of a whole flash chip may not, the run ends with no verdict, which falls short of rule 6. A largest size from the team would let it be refused at once. Otherwise the check has to be rewritten, and proved again, to work a piece at a time.
+- **Can the file change while it's checked?** The verdict is on the bytes that were read. A file that's added to, overwritten behind the read or replaced during the run can still be accepted. Comparing its size and time afterwards would catch some of that, but no change between the check and the flash. Printing the image's digest would let the flashing step confirm that it has the same bytes.
 
 ## Rules that must always hold
 1. An image is never accepted unless its tag matches the exact bytes of its manifest, under my key.

@@ -6,6 +6,8 @@ Checks a boot image before it's flashed. It verifies the manifest's keyed tag, c
 
 The key file holds the build machine's key, as 32 hex digits on one line. The exit code is 0 if the image is accepted, 1 if it's refused, and 2 if it couldn't be checked or the table couldn't be written. Only an accepted image prints anything on standard output. The one exception to both is `bootscan --help`, with no other argument, which prints the usage and exits with 0.
 
+The verdict is on the bytes that were read, so flash from a file that nothing else can write to.
+
 ## Try it
 
 `stet build` writes the program to tmp/main. demo/make_image.py writes a signed image, here with the counter 7.
@@ -39,7 +41,7 @@ Numbers are unsigned and little-endian. An image starts with its manifest:
 
 The body has one to four sections, in any order, with each kind at most once. A section is an 8-byte marker (`<LOADER>`, `<KERNEL>`, `<CONFIG>` or `<RECOVR>`), a 4-byte length, and that many bytes of payload, which may be none. Padding may come before, between and after sections. It needs no alignment, and can be any bytes that hold no marker.
 
-Once its manifest has passed, an image is held in memory whole. One of 64 MiB takes 0.1 to 0.3 seconds, and one with the largest payload, 4 GiB, takes about 8.
+Once its manifest has passed, an image is held in memory whole. One of 64 MiB takes 0.1 to 0.3 seconds, and one with the largest payload, 4 GiB, takes about 8. If it doesn't fit in memory, there's no verdict: the program exits with 102, or the system kills it.
 
 ## What's proved
 
@@ -53,7 +55,7 @@ Of the check, for any bytes, key and minimum:
 - The check always ends, and no image can crash it, short of running out of memory.
 
 Of the command:
-- It exits with 0 only if the named image passed with the given key and minimum, and its table is all that was printed, or if help alone was asked for. It prints no table before then.
+- It exits with 0 only if the bytes that it read from the named image passed with the given key and minimum, and its table is all that was printed, or if help alone was asked for. It prints no table before then.
 - The table's heading has the image's counter and the given minimum. Its rows have the kind, offsets and size of each section, in order, and it calls just the other kinds absent.
 - It exits with 1 only if the image isn't sound, and the reason is then the file's first fault, even when an early look at the manifest turns the file away. This supposes that the file doesn't change while it's read.
 - Once its command line has been read, it accepts any sound image, unless a read or a write fails or the key file holds no key. Those exit with 2.
