@@ -8,6 +8,11 @@ The key file holds the build machine's key, as 32 hex digits on one line. The ex
 
 The verdict is on the bytes that were read, so flash from a file that nothing else can write to.
 
+Before you rely on the tag, know that:
+- It's short. SipHash gives 64 bits, which its library's documentation calls too few for signing.
+- The hashes' code is unreviewed. No cryptographer has read the library's SipHash or its SHA-256.
+- Whoever can check an image can sign one, since both take the same key.
+
 ## Try it
 
 `stet build` writes the program to tmp/main. demo/make_image.py writes a signed image, here with the counter 7.
