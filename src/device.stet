@@ -13,6 +13,16 @@ pub data Device { min_counter: u32, flash: Limit?, slots: [Slot?; 4] }
 
 pub fn Device.slot(self, kind: Kind) -> Slot? { @slots[Int(kind)] }
 
+// What an image is checked against: a whole device, or only its minimum counter.
+pub type Target = device(Device) | counter_only(u32)
+
+pub fn Target.min_counter(self) -> u32 {
+  match self {
+    :device(device) => device.min_counter
+    :counter_only(minimum) => minimum
+  }
+}
+
 pub type Misfit =
   | no_place(Kind)
   | absent(Kind)

@@ -1,8 +1,10 @@
-// bootscan IMAGE --key FILE --min-counter N
+// bootscan IMAGE --key FILE (--device FILE | --min-counter N)
 import cli
 import io
 import system { FsError }
 import ./boot_image { Refusal }
+import ./device { Misfit, Target }
+import ./device_file { BadDevice }
 import ./image_file
 import ./key_file { BadKey }
 import ./manifest { Untrusted }
@@ -13,39 +15,48 @@ const exit_refused: u8 = 1
 const exit_trouble: u8 = 2
 
 // Checks a boot image and prints its sections. Exits with 0 if the image is accepted, with 1 if
-// it's refused, and with 2 if it couldn't be checked.
+// it's refused, and with 2 if it couldn't be checked. Give exactly one of --device
+// and --min-counter.
 data Options {
   image: cli.File,
-  key: cli.File,     // a file that holds the build machine's key, as 32 hex digits
-  min_counter: u32,  // the lowest anti-rollback counter that the device accepts
+  key: cli.File,      // a file that holds the build machine's key, as 32 hex digits
+  device: cli.File?,  // a file that gives the device's minimum counter, and what fits on it
+  min_counter: u32?,  // the lowest anti-rollback counter that the device accepts
 }
+  where (device is none) != (min_counter is none),
+    "exactly one of --device and --min-counter is needed"
 
 Options is cli.Cli {
-  image as "IMAGE", key as "--key FILE", min_counter as "--min-counter N"
+  image as "IMAGE", key as "--key FILE", device as "--device FILE", min_counter as "--min-counter N"
 }
 
 // No case holds text, such as a file's name, since a key may have been typed in its place.
 type Failure =
   | refused(Refusal)
+  | does_not_fit(Misfits)
   | bad_key(BadKey)
+  | bad_device(BadDevice)
   | unreadable_image(FsError)
   | unwritten_table(FsError)
 
-Failure is Shown {
-  fn text(self) -> Text {
-    match self {
-      :refused(reason) => "refused: {reason}"
-      :bad_key(reason) => "{reason}"
-      :unreadable_image(reason) => "can't read the image: {reason}"
-      :unwritten_table(reason) => "can't write the table: {reason}"
-    }
+type Misfits = List<Misfit> where it.size > 0
+
+fn Failure.lines(self) -> List<Text> {
+  match self {
+    :refused(reason) => ["refused: {reason}"]
+    :does_not_fit(misfits) => misfits.map(misfit => "refused: {misfit}")
+    :bad_key(reason) => ["{reason}"]
+    :bad_device(reason) => ["{reason}"]
+    :unreadable_image(reason) => ["can't read the image: {reason}"]
+    :unwritten_table(reason) => ["can't write the table: {reason}"]
   }
 }
 
 // Two functions write every message. Neither can read a file, and each is given only a failure.
 claim never uses Log except [report_failure, report_usage]
-claim never uses files except [key_file.load, image_file.load]
+claim never uses files except [key_file.load, device_file.load, image_file.load]
 claim never uses key_file.load except [run]
+claim never uses device_file.load except [run]
 claim never uses image_file.load except [run]
 claim before report_failure(failure) { run failed failure }
 claim before report_usage(e) { cli.read<Options> failed e }
@@ -59,27 +70,38 @@ fn run(options: Options) fails Failure {
   claim before io.write_stdout(text) { is_table_for(text, options) }
 
   key = key_file.load(options.key.path()) catch reason { fail :bad_key(reason) }
-  image = image_file.load(options.image.path(), key, options.min_counter) catch failure {
+  target = load_target(options) catch reason { fail :bad_device(reason) }
+  minimum = target.min_counter()
+  image = image_file.load(options.image.path(), key, minimum) catch failure {
     fail match failure {
       Untrusted(reason) => :refused(:untrusted(reason))
       io.Error(e) => :unreadable_image(e.reason)
     }
   }
 
-  accepted = boot_image.inspect(image, key, options.min_counter) catch reason {
-    fail :refused(reason)
+  accepted = boot_image.inspect(image, key, minimum) catch reason { fail :refused(reason) }
+  if target is :device(board) {
+    misfits = board.misfits(accepted.sections, image.size)
+    if not misfits.is_empty() { fail :does_not_fit(misfits) }
   }
 
-  io.write_stdout(report.render(accepted, options.min_counter)) catch e {
-    fail :unwritten_table(e.reason)
-  }
+  io.write_stdout(report.render(accepted, minimum)) catch e { fail :unwritten_table(e.reason) }
+}
+
+fn load_target(options: Options) -> Target fails BadDevice {
+  if options.device is some(file) { return :device(device_file.load(file.path())) }
+  :counter_only(options.min_counter else panic("one of the two options is given"))
 }
 
 fn report_failure(failure: Failure) -> u8 {
   claim io.report called  // No failure is silent.
 
-  exit_code = if failure is :refused(_) { exit_refused } else { exit_trouble }
-  io.report(exit_code, "bootscan: {system.unquoted_line("{failure}")}")
+  exit_code = if failure is :refused(_) | :does_not_fit(_) { exit_refused } else { exit_trouble }
+  for line in failure.lines() {
+    _ = io.report(exit_code, "bootscan: {system.unquoted_line(line)}")
+  }
+
+  exit_code
 }
 
 fn report_usage(e: cli.Error) -> u8 {
@@ -105,7 +127,7 @@ fn main() -> u8 {
   }
 
   claim if result == 1 {
-    any run failed :refused(_) { true }
+    any run failed failure { failure is :refused(_) | :does_not_fit(_) }
   }
 
   claim Exit.quit never called
@@ -121,7 +143,7 @@ fn main() -> u8 {
 
   claim if run returned _ { result == 0 }
   claim every run failed failure {
-    result == if failure is :refused(_) { 1 } else { 2 }
+    result == if failure is :refused(_) | :does_not_fit(_) { 1 } else { 2 }
   }
 
   claim after run failed failure { report_failure(failure) called }
@@ -154,7 +176,9 @@ spec fn is_table_for(text: [u8], options: Options) -> Bool {
       any report.render(shown, minimum) returned rendered {
         key_path == options.key.path()
           and image_path == options.image.path()
-          and minimum == options.min_counter
+          and (any target: Target {
+            is_target(target, options) and minimum == target.min_counter()
+          })
           and boot_image.is_authentic(image, key, minimum)
           and shown.counter == image.load_le32(8)
           and sections.is_layout(image, 52, shown.sections)
@@ -168,20 +192,36 @@ spec fn is_table_for(text: [u8], options: Options) -> Bool {
 spec fn is_real(failure: Failure, options: Options) -> Bool {
   match failure {
     :refused(reason) => any key_file.load(path) returned key {
-      path == options.key.path() and every image: List<u8> {
-        if is_in_file(image, options.image.path()) {
-          not boot_image.is_sound(image, key, options.min_counter)
-            and boot_image.is_first_fault(image, key, options.min_counter, reason)
+      path == options.key.path() and any target: Target {
+        is_target(target, options) and every image: List<u8> {
+          if is_in_file(image, options.image.path()) {
+            not boot_image.is_sound(image, key, target.min_counter())
+              and boot_image.is_first_fault(image, key, target.min_counter(), reason)
+          }
         }
       }
     }
+    :does_not_fit(_) => options.device is not none
     :bad_key(reason) => any key_file.load(path) failed problem {
       path == options.key.path() and problem == reason
+    }
+    :bad_device(reason) => any device_file.load(path) failed problem {
+      options.device is some(file) and path == file.path() and problem == reason
     }
     :unreadable_image(reason) => any image_file.load(path, _, _) failed problem {
       path == options.image.path() and problem is io.Error(e) and e.reason == reason
     }
     :unwritten_table(reason) => any io.write_stdout(_) failed e { e.reason == reason }
+  }
+}
+
+// Whether this is the device that was read from the options' file, or else their minimum.
+spec fn is_target(target: Target, options: Options) -> Bool {
+  match target {
+    :device(board) => any device_file.load(path) returned loaded {
+      options.device is some(file) and path == file.path() and loaded == board
+    }
+    :counter_only(minimum) => options.device is none and options.min_counter == minimum
   }
 }
 

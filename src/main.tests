@@ -257,3 +257,137 @@ test "a table that can't be written isn't a success" with scenarios {
     expect process.wait_for_exit(1m) == 2
   })
 }
+
+fn scan_for(device_text: [u8], image: [u8]) -> CommandResult {
+  write_file("board", device_text)
+  write_file("other.img", image)
+  run_command("other.img --key key --device board")
+}
+
+fn refused_for(reasons: [Str]) -> CommandResult {
+  CommandResult { exit_code: 1, stderr: reasons.map(reason => refused(reason).stderr).join("") }
+}
+
+// This has 152 bytes, with payloads at 0x40, 0x60 and 0x94.
+fn board_image() -> List<u8> {
+  signed_image(7, concat([
+    section("<LOADER>", "jump to <RECOVR>"),
+    "....",
+    section("<KERNEL>", "k".repeat(40)),
+    section("<CONFIG>", ""),
+    "....",
+  ]))
+}
+
+// This has 134 bytes, with payloads at 0x40, 0x52 and 0x86.
+fn backward_image() -> List<u8> {
+  signed_image(7, concat([
+    section("<RECOVR>", "rescue"),
+    section("<KERNEL>", "k".repeat(40)),
+    section("<LOADER>", ""),
+  ]))
+}
+
+test "an image that's one byte too large for its device is refused" with scenarios {
+  board =
+    "min-counter 7\nflash 151\nloader required\nkernel required max 39\nconfig optional align 8\n"
+  with_tool(() => {
+    expect scan_for(board, board_image()) == refused_for([
+      "the kernel section's size is 40, which is 1 over its limit of 39",
+      "the config payload is at 0x00000094, which isn't a multiple of 8",
+      "the image's size is 152, which is 1 over the flash's 151",
+    ])
+  })
+}
+
+test "a required kernel whose marker is misspelled is absent" with scenarios {
+  image = signed_image(7, concat([
+    section("<LOADER>", "jump to <KERNEL>"),
+    section("<KERNAL>", "vmlinuz"),
+  ]))
+  with_tool(() => {
+    expect scan_for("min-counter 7\nloader required\nkernel required\n", image)
+      == refused("the kernel section is required, but absent")
+  })
+}
+
+test "every misfit gets a line of its own, in order" with scenarios {
+  board = """
+    flash 128
+    config required
+    kernel required align 16 max 32
+    loader required at 0x40
+    min-counter 0
+    """
+  with_tool(() => {
+    expect scan_for(board, backward_image()) == refused_for([
+      "the loader section is required, but empty",
+      "the loader payload is at 0x00000086, but must be at 0x00000040",
+      "the kernel section's size is 40, which is 8 over its limit of 32",
+      "the kernel payload is at 0x00000052, which isn't a multiple of 16",
+      "the config section is required, but absent",
+      "the device has no place for the recovery section",
+      "the image's size is 134, which is 6 over the flash's 128",
+    ])
+  })
+}
+
+test "an unsound image is refused for that alone, however badly it fits" with scenarios {
+  with_tool(() => {
+    expect scan_for("min-counter 8\nloader required\n", backward_image())
+      == refused("the anti-rollback counter is 7, below the device's minimum of 8")
+    expect scan_for("min-counter 7\nflash 1\n", backward_image()[..52])
+      == refused("the image has no sections")
+    expect scan_for("min-counter 7\nflash 1\n", concat([backward_image(), "."]))
+      == refused("the bytes after the manifest don't match the digest that it was signed with")
+  })
+}
+
+test "a bad device file is reported after the key is read, and before the image is" with scenarios {
+  with_tool(() => {
+    write_file(
+      "board",
+      "# Board D\nmin-counter 7\n\nkernel required max 32 M\nloader required align 3\n",
+    )
+    expect run_command("x --key y --device board")
+      == trouble("can't read the key file: no such file or folder")
+    expect run_command("x --key key --device board") == trouble(
+      "line 4 of the device file is bad: a limit has to be max, at or align, and then a number"
+    )
+    expect scan_for("kernel required\n", "") == trouble("the device file has to give a min-counter")
+  })
+}
+
+test "a device file may have 64 KiB, and no more" with scenarios {
+  largest = "\nmin-counter 8".pad_start(65_536, '#')
+  with_tool(() => {
+    expect scan_for(largest, board_image())
+      == refused("the anti-rollback counter is 7, below the device's minimum of 8")
+    expect scan_for("{largest}\n", board_image()) == trouble("the device file is over 64 KiB")
+  })
+}
+
+test "a key that's given as the device file, or as its name, isn't shown" (key: SigningKey)
+    with scenarios {
+  with_tool(() => {
+    expect run_command("boot.img --key key --device {codec.hex(key)}")
+      == trouble("can't read the device file: no such file or folder")
+    expect scan_for(codec.hex(key), board_image()) == trouble(
+      "line 1 of the device file is bad: it has to start with min-counter, flash or a kind of section"
+    )
+  })
+}
+
+test "exactly one of a device file and a minimum has to be given, once" with scenarios {
+  with_tool(() => {
+    write_file("board", "min-counter 7\nloader required\nkernel required\nconfig optional\n")
+    write_file("boot.img", board_image())
+    expect run_command("boot.img --key key --device board").exit_code == 0
+    expect run_command("boot.img --key key --device board --device board")
+      == trouble("--device was given twice (see --help)")
+    for command in ["boot.img --key key", "boot.img --key key --device board --min-counter 7"] {
+      expect run_command(command)
+        == trouble("exactly one of --device and --min-counter is needed (see --help)")
+    }
+  })
+}
