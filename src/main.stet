@@ -85,7 +85,9 @@ fn run(options: Options) fails Failure {
     if not misfits.is_empty() { fail :does_not_fit(misfits) }
   }
 
-  io.write_stdout(report.render(accepted, minimum)) catch e { fail :unwritten_table(e.reason) }
+  io.write_stdout(report.render(accepted, image.size, target)) catch e {
+    fail :unwritten_table(e.reason)
+  }
 }
 
 fn load_target(options: Options) -> Target fails BadDevice {
@@ -173,13 +175,12 @@ spec fn has_accepted(options: Options) -> Bool {
 spec fn is_table_for(text: [u8], options: Options) -> Bool {
   any key_file.load(key_path) returned key {
     any image_file.load(image_path, _, _) returned image {
-      any report.render(shown, minimum) returned rendered {
+      any report.render(shown, image_size, target) returned rendered {
         key_path == options.key.path()
           and image_path == options.image.path()
-          and (any target: Target {
-            is_target(target, options) and minimum == target.min_counter()
-          })
-          and boot_image.is_authentic(image, key, minimum)
+          and is_target(target, options)
+          and boot_image.is_authentic(image, key, target.min_counter())
+          and image_size == image.size
           and shown.counter == image.load_le32(8)
           and sections.is_layout(image, 52, shown.sections)
           and text == rendered.bytes

@@ -391,3 +391,47 @@ test "exactly one of a device file and a minimum has to be given, once" with sce
     }
   })
 }
+
+test "an image that fits is shown with the room that's left" with scenarios {
+  board = """
+    # Board C
+    min-counter 5
+    flash 1M
+
+    loader required at 0x40 max 1K  # the boot ROM jumps here
+    kernel required max 0x100 align 32
+    config optional
+
+    """
+  table_text = """
+    accepted: tag matches, counter 7, device minimum 5
+    section   marker at  payload at  size  free
+    loader   0x00000034  0x00000040    16  1008
+    kernel   0x00000054  0x00000060    40   216
+    config   0x00000088  0x00000094     0     -
+    absent: recovery
+    flash: 152 of 1048576 bytes used
+
+    """
+  with_tool(() => {
+    expect scan_for(board, board_image()) == CommandResult { stdout: table_text }
+  })
+}
+
+test "an image that meets every limit exactly is accepted" with scenarios {
+  board = "recovery optional at 0x1000\r\nconfig\toptional\tmax 0 align 4\r\n"
+    + "  kernel required at 96 max 40\r\nflash 152\r\nloader optional max 16\r\nmin-counter 0x7"
+  table_text = """
+    accepted: tag matches, counter 7, device minimum 7
+    section   marker at  payload at  size  free
+    loader   0x00000034  0x00000040    16     0
+    kernel   0x00000054  0x00000060    40     0
+    config   0x00000088  0x00000094     0     0
+    absent: recovery
+    flash: 152 of 152 bytes used
+
+    """
+  with_tool(() => {
+    expect scan_for(board, board_image()) == CommandResult { stdout: table_text }
+  })
+}

@@ -1,37 +1,65 @@
 // Writes the table for an image that was accepted.
 import unicode
 import ./boot_image { Accepted }
+import ./device { Device, Slot, Target }
 import ./sections { Kind, Section, show_offset }
 
-pub fn render(accepted: Accepted, minimum: u32) -> Text {
+pub fn render(accepted: Accepted, image_size: Size, target: Target) -> Text {
+  spec minimum = target.min_counter()
   claim any unicode.format_table(rows, _) returned lines {
-    is_table_of(rows, accepted.sections)
+    is_table_of(rows, accepted.sections, target)
       and result
         == "accepted: tag matches, counter {accepted.counter}, device minimum {minimum}\n"
           + lines
           + absent_line(accepted.sections)
+          + flash_line(image_size, target)
   }
 
-  var report = "accepted: tag matches, counter {accepted.counter}, device minimum {minimum}\n"
-  report.add(unicode.format_table(table_rows(accepted.sections), [:left, :right, :right, :right]))
+  rows = table_rows(accepted.sections, target)
+  var report =
+    "accepted: tag matches, counter {accepted.counter}, device minimum {target.min_counter()}\n"
+  report.add(unicode.format_table(rows, [:left, :right, :right, :right, :right]))
   report.add(absent_line(accepted.sections))
+  report.add(flash_line(image_size, target))
   report
 }
 
-fn table_rows(found: [Section]) -> List<List<Text>> {
-  claim is_table_of(result, found)
+fn table_rows(found: [Section], target: Target) -> List<List<Text>> {
+  claim is_table_of(result, found, target)
 
-  var rows: List<List<Text>> = [["section", "marker at", "payload at", "size"]]
-  for section in found {
-    rows.push([
-      section.kind.name,
-      show_offset(section.start),
-      show_offset(section.payload_start()),
-      "{section.size}",
-    ])
+  var headings: List<Text> = ["section", "marker at", "payload at", "size"]
+  if target is :device(_) { headings.push("free") }
+  [headings] + found.map(section => table_row(section, target))
+}
+
+fn table_row(section: Section, target: Target) -> List<Text> {
+  claim is_row_of(result, section, target)
+
+  var row: List<Text> = [
+    section.kind.name,
+    show_offset(section.start),
+    show_offset(section.payload_start()),
+    "{section.size}",
+  ]
+
+  if target is :device(board) {
+    row.push(
+      if board.slot(section.kind)?.max is some(limit) { "{limit - section.size}" } else { "-" }
+    )
   }
 
-  rows
+  row
+}
+
+fn flash_line(image_size: Size, target: Target) -> Text {
+  claim result == match target {
+    :device(Device { flash: some(flash), .. }) => "flash: {image_size} of {flash} bytes used\n"
+    else => ""
+  }
+
+  :device(board) = target else return ""
+  flash = board.flash else return ""
+  "flash: {image_size} of {flash} bytes used\n"
 }
 
 fn absent_line(found: [Section]) -> Text {
@@ -54,16 +82,25 @@ fn absent_kinds(found: [Section]) -> List<Kind> {
 }
 
 // Whether the rows are the headings, and then one for each section, in order.
-spec fn is_table_of(rows: [List<Text>], found: [Section]) -> Bool {
+spec fn is_table_of(rows: [List<Text>], found: [Section], target: Target) -> Bool {
   rows.size == 1 + found.size
-    and rows[0] == ["section", "marker at", "payload at", "size"]
-    and every i, section in found { is_row_of(rows[1 + i], section) }
+    and match target {
+      :device(_) => rows[0] == ["section", "marker at", "payload at", "size", "free"]
+      :counter_only(_) => rows[0] == ["section", "marker at", "payload at", "size"]
+    }
+    and every i, section in found { is_row_of(rows[1 + i], section, target) }
 }
 
-spec fn is_row_of(row: [Text], section: Section) -> Bool {
-  row.size == 4
+spec fn is_row_of(row: [Text], section: Section, target: Target) -> Bool {
+  row.size == (if target is :device(_) { 5 } else { 4 })
     and row[0] == section.kind.name
     and row[1] == "0x{section.start.hex(8)}"
     and row[2] == "0x{(section.start + 12).hex(8)}"
     and row[3] == "{section.size}"
+    and if target is :device(board) {
+      match board.slot(section.kind) {
+        some(Slot { max: some(limit), .. }) => row[4] == "{limit - section.size}"
+        else => row[4] == "-"
+      }
+    }
 }
