@@ -9,7 +9,7 @@ import ./image_file
 import ./key_file { BadKey }
 import ./manifest { Untrusted }
 import ./report
-import ./sections
+import ./sections { Section }
 
 const exit_refused: u8 = 1
 const exit_trouble: u8 = 2
@@ -42,6 +42,10 @@ type Failure =
 type Misfits = List<Misfit> where it.size > 0
 
 fn Failure.lines(self) -> List<Text> {
+  claim if self is :does_not_fit(misfits) {
+    result.size == misfits.size and every i, misfit in misfits { result[i] == "refused: {misfit}" }
+  }
+
   match self {
     :refused(reason) => ["refused: {reason}"]
     :does_not_fit(misfits) => misfits.map(misfit => "refused: {misfit}")
@@ -68,6 +72,10 @@ fn run(options: Options) fails Failure {
   // Nothing is printed until the image that was read has passed, with the user's key and minimum.
   claim never uses Stdout except [io.write_stdout]
   claim before io.write_stdout(text) { is_table_for(text, options) }
+
+  // A bad key is reported before a bad device file, and that before the image is opened.
+  claim before device_file.load(_) { key_file.load returned _ }
+  claim before image_file.load(_, _, _) { options.device is none or device_file.load returned _ }
 
   key = key_file.load(options.key.path()) catch reason { fail :bad_key(reason) }
   target = load_target(options) catch reason { fail :bad_device(reason) }
@@ -98,13 +106,19 @@ fn load_target(options: Options) -> Target fails BadDevice {
 fn report_failure(failure: Failure) -> u8 {
   claim io.report called  // No failure is silent.
 
-  exit_code = if failure is :refused(_) | :does_not_fit(_) { exit_refused } else { exit_trouble }
-  for line in failure.lines() {
-    _ = io.report(exit_code, "bootscan: {system.unquoted_line(line)}")
+  // Each of the failure's lines is written once, in order.
+  claim io.report.calls.size == failure.lines().size
+  claim before io.report(_, message) {
+    io.report.calls.size < failure.lines().size
+      and message == message_of(failure.lines()[io.report.calls.size])
   }
 
+  exit_code = if failure is :refused(_) | :does_not_fit(_) { exit_refused } else { exit_trouble }
+  for line in failure.lines() { _ = io.report(exit_code, message_of(line)) }
   exit_code
 }
+
+fn message_of(line: Str) -> LogLine { "bootscan: {system.unquoted_line(line)}" }
 
 fn report_usage(e: cli.Error) -> u8 {
   match e.reason {
@@ -183,6 +197,7 @@ spec fn is_table_for(text: [u8], options: Options) -> Bool {
           and image_size == image.size
           and shown.counter == image.load_le32(8)
           and sections.is_layout(image, 52, shown.sections)
+          and (if target is :device(board) { board.fits(shown.sections, image.size) })
           and text == rendered.bytes
       }
     }
@@ -202,7 +217,7 @@ spec fn is_real(failure: Failure, options: Options) -> Bool {
         }
       }
     }
-    :does_not_fit(_) => options.device is not none
+    :does_not_fit(misfits) => are_misfits_of_sound_image(misfits, options)
     :bad_key(reason) => any key_file.load(path) failed problem {
       path == options.key.path() and problem == reason
     }
@@ -213,6 +228,26 @@ spec fn is_real(failure: Failure, options: Options) -> Bool {
       path == options.image.path() and problem is io.Error(e) and e.reason == reason
     }
     :unwritten_table(reason) => any io.write_stdout(_) failed e { e.reason == reason }
+  }
+}
+
+// Whether the image that the options name is sound but doesn't fit their device, and these are
+// exactly its misfits.
+spec fn are_misfits_of_sound_image(misfits: [Misfit], options: Options) -> Bool {
+  any key_file.load(key_path) returned key {
+    any device_file.load(device_path) returned board {
+      any image_file.load(image_path, _, _) returned image {
+        key_path == options.key.path()
+          and (options.device is some(file) and device_path == file.path())
+          and image_path == options.image.path()
+          and boot_image.is_authentic(image, key, board.min_counter)
+          and any layout: List<Section> {
+            sections.is_layout(image, 52, layout)
+              and not board.fits(layout, image.size)
+              and board.lists_misfits(misfits, layout, image.size)
+          }
+      }
+    }
   }
 }
 
