@@ -80,6 +80,12 @@ fn words_of(line: [u8]) -> List<[u8]> {
 
 fn parse_entry(words: [[u8]]) -> Entry fails Problem {
   require words.size > 0
+  claim if succeeds { spells(words, result) }
+
+  // A good line is never turned down, and can't be read in two ways.
+  claim every entry: Entry {
+    if spells(words, entry) { succeeds and result == entry }
+  }
 
   if words[0] == "min-counter".bytes {
     return :min_counter(u32.of(parse_only_number(words)) else fail :large_counter)
@@ -97,16 +103,24 @@ fn parse_only_number(words: [[u8]]) -> Limit fails Problem {
 
 // Reads what follows the kind on its line.
 fn parse_slot(words: [[u8]]) -> Slot fails Problem {
+  claim if succeeds { spells_slot(words, result) }
+  claim every slot: Slot {
+    if spells_slot(words, slot) { succeeds and result == slot }
+  }
+
   presence = words.get(1) else fail :missing_presence
   is_required = presence == "required".bytes
   if not is_required and presence != "optional".bytes { fail :missing_presence }
 
   var slot = Slot { is_required }
-  for position in 2..words.size by 2 {
-    number = words.get(position + 1) else fail :bad_limit
-    add_limit(edit slot, words[position], number)
+  for pair in 1..words.size / 2 {
+    invariant slot.is_required == is_required
+    invariant spells_limits(words, pair, slot)
+
+    add_limit(edit slot, words[2 * pair], words[2 * pair + 1])
   }
 
+  if words.size % 2 == 1 { fail :bad_limit }
   if slot.at is not none and slot.align is not none { fail :at_with_align }
   slot
 }
@@ -128,6 +142,8 @@ fn add_limit(edit slot: Slot, word: [u8], number: [u8]) fails Problem {
 }
 
 fn parse_number(word: [u8]) -> Limit? {
+  claim every number: Int { (result == number) == spells_number(word, number) }
+
   if word.strip_prefix("0x") is some(digits) { return digits.parse_digits(16) }
   if word.strip_suffix("K") is some(digits) {
     return (try digits.parse_digits(10)).checked_mul(1024)
@@ -138,4 +154,57 @@ fn parse_number(word: [u8]) -> Limit? {
   }
 
   word.parse_digits(10)
+}
+
+// Whether the entry is what these words say. Every word has a part in it.
+spec fn spells(words: [[u8]], entry: Entry) -> Bool {
+  match entry {
+    :min_counter(counter) =>
+      words.size == 2 and words[0] == "min-counter".bytes and spells_number(words[1], counter)
+    :flash(limit) =>
+      words.size == 2 and words[0] == "flash".bytes and spells_number(words[1], limit)
+    :slot(kind, slot) => spells_slot(words, slot) and words[0] == kind.name.bytes
+  }
+}
+
+spec fn spells_slot(words: [[u8]], slot: Slot) -> Bool {
+  words.size >= 2
+    and words.size % 2 == 0
+    and words[1] == (if slot.is_required { "required".bytes } else { "optional".bytes })
+    and spells_limits(words, words.size / 2, slot)
+    and (slot.at is none or slot.align is none)
+}
+
+// Whether the words start with this many pairs, and those after the first give each of the slot's
+// limits once, and nothing else.
+spec fn spells_limits(words: [[u8]], pairs: Int, slot: Slot) -> Bool {
+  2 * pairs <= words.size
+    and (every pair in 1..pairs { spells_limit(words[2 * pair], words[2 * pair + 1], slot) })
+    and (every later in 1..pairs {
+      every earlier in 1..later { words[2 * earlier] != words[2 * later] }
+    })
+    and (slot.max is none or any pair in 1..pairs { words[2 * pair] == "max".bytes })
+    and (slot.at is none or any pair in 1..pairs { words[2 * pair] == "at".bytes })
+    and (slot.align is none or any pair in 1..pairs { words[2 * pair] == "align".bytes })
+}
+
+spec fn spells_limit(name: [u8], number: [u8], slot: Slot) -> Bool {
+  (name == "max".bytes and slot.max is some(limit) and spells_number(number, limit))
+    or (name == "at".bytes and slot.at is some(at) and spells_number(number, at))
+    or (name == "align".bytes
+      and slot.align is some(align)
+      and spells_number(number, align)
+      and align.is_power_of_two())
+}
+
+spec fn spells_number(word: [u8], number: Int) -> Bool {
+  number < 1 << 63
+    and (word.parse_digits(10) == number
+      or (word.starts_with("0x") and word[2..].parse_digits(16) == number)
+      or (word.ends_with("K")
+        and word[..word.size - 1].parse_digits(10) is some(count)
+        and count * 1024 == number)
+      or (word.ends_with("M")
+        and word[..word.size - 1].parse_digits(10) is some(count)
+        and count * 1_048_576 == number))
 }
