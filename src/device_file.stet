@@ -5,8 +5,8 @@
 //   loader required at 0x40 max 64K  # a comment
 import io
 import system { FsError }
-import ./device { Device, Limit, Slot }
-import ./sections { Kind }
+import ./device { Device, Limit, Slot, fills }
+import ./sections { Kind, Section }
 
 const max_file_size = 64 * 1024
 
@@ -38,6 +38,20 @@ pub BadDevice is Shown {
 }
 
 pub fn load(path: Path) -> Device fails BadDevice {
+  claim never uses files except [files.read]
+  claim before io.read(file, limit) { file == path and limit == 65_536 }
+  claim if succeeds {
+    any io.read(_, _) returned contents { describes(contents.line_list(), result) }
+  }
+
+  claim if fails reason {
+    match reason {
+      :unreadable(cause) => any io.read(_, _) failed e { e.reason == cause }
+      :too_large => any io.read(_, _) failed e { e.reason is :too_large }
+      else => any io.read(_, _) returned contents { is_first_fault(contents.line_list(), reason) }
+    }
+  }
+
   contents = io.read(path, max_file_size) catch e {
     fail if e.reason is :too_large { :too_large } else { :unreadable(e.reason) }
   }
@@ -52,8 +66,14 @@ type Entry = min_counter(u32) | flash(Limit) | slot(Kind, Slot)
 data Draft { min_counter: u32? = none, flash: Limit? = none, slots: [Slot?; 4] = [none; 4] }
 
 fn parse(lines: [[u8]]) -> Device fails BadDevice {
+  claim if succeeds { describes(lines, result) }
+  claim if fails reason { is_first_fault(lines, reason) }
+
   var draft = Draft {}
   for index, line in lines {
+    invariant are_good(lines, index)
+    invariant draft.is_from(lines, index)
+
     words = words_of(line)
     if words.is_empty() { continue }
     draft.add(parse_entry(words)) catch problem { fail :bad_line(index + 1, problem) }
@@ -64,6 +84,19 @@ fn parse(lines: [[u8]]) -> Device fails BadDevice {
 }
 
 fn Draft.add(edit self, entry: Entry) fails Problem {
+  claim fails == any other: Entry {
+    (old self).has(other) and first_word(other) == first_word(entry)
+  }
+
+  claim if succeeds {
+    every other: Entry { @has(other) == (other == entry or (old self).has(other)) }
+  }
+
+  // These are the entries that a new one could repeat.
+  prove if @min_counter is some(counter) { @has(:min_counter(counter)) }
+  prove if @flash is some(limit) { @has(:flash(limit)) }
+  prove if entry is :slot(kind, _) and @slots[Int(kind)] is some(slot) { @has(:slot(kind, slot)) }
+
   match entry {
     :min_counter(counter) if @min_counter is none => @min_counter = counter
     :flash(limit) if @flash is none => @flash = limit
@@ -74,6 +107,8 @@ fn Draft.add(edit self, entry: Entry) fails Problem {
 
 // The library's `words` would also split at a form feed or a lone CR.
 fn words_of(line: [u8]) -> List<[u8]> {
+  claim result == words_in(line)
+
   (before_comment, _) = line.cut('#')
   before_comment.split_where(byte => byte is ' ' | '\t').filter(word => not word.is_empty())
 }
@@ -156,14 +191,105 @@ fn parse_number(word: [u8]) -> Limit? {
   word.parse_digits(10)
 }
 
+// An image passes the device's minimum and fits it exactly when it meets every line of the file.
+pub proof fn fitting_meets_every_line(
+  lines: [[u8]],
+  board: Device,
+  counter: u32,
+  found: [Section],
+  image_size: Size,
+) {
+  require describes(lines, board)
+
+  claim (counter >= board.min_counter and board.fits(found, image_size))
+    == meets_every_line(lines, counter, found, image_size)
+}
+
+spec fn meets_every_line(lines: [[u8]], counter: u32, found: [Section], image_size: Int) -> Bool {
+  (every minimum: u32 {
+    if says(lines, lines.size, :min_counter(minimum)) { counter >= minimum }
+  })
+    and (every flash: Limit {
+      if says(lines, lines.size, :flash(flash)) { image_size <= flash }
+    })
+    and (every kind: Kind {
+      every slot: Slot {
+        if says(lines, lines.size, :slot(kind, slot)) { fills(slot, kind, found) }
+      }
+    })
+    and every section in found {
+      any slot: Slot { says(lines, lines.size, :slot(section.kind, slot)) }
+    }
+}
+
+// Whether all of the lines are good, and the device has what they say and nothing else.
+spec fn describes(lines: [[u8]], board: Device) -> Bool {
+  are_good(lines, lines.size)
+    and Draft { min_counter: board.min_counter, flash: board.flash, slots: board.slots }.is_from(
+      lines, lines.size,
+    )
+}
+
+// Whether the draft has what the first `count` lines say, and nothing else.
+spec fn Draft.is_from(self, lines: [[u8]], count: Int) -> Bool {
+  every entry: Entry { @has(entry) == says(lines, count, entry) }
+}
+
+spec fn Draft.has(self, entry: Entry) -> Bool {
+  match entry {
+    :min_counter(counter) => @min_counter == counter
+    :flash(limit) => @flash == limit
+    :slot(kind, slot) => @slots[Int(kind)] == slot
+  }
+}
+
+// Whether the reason is true of the lines, and no line before the one that it names is bad.
+spec fn is_first_fault(lines: [[u8]], reason: BadDevice) -> Bool {
+  match reason {
+    :bad_line(number, _) =>
+      1 <= number <= lines.size and are_good(lines, number - 1) and not is_good(lines, number - 1)
+    :no_counter => are_good(lines, lines.size)
+      and every counter: u32 { not says(lines, lines.size, :min_counter(counter)) }
+    :unreadable(_) | :too_large => false
+  }
+}
+
+spec fn are_good(lines: [[u8]], count: Int) -> Bool {
+  count <= lines.size and every index in 0..count { is_good(lines, index) }
+}
+
+// Whether the line has no words, or else spells an entry and starts unlike every earlier line.
+spec fn is_good(lines: [[u8]], index: Int) -> Bool {
+  words = words_in(lines[index])
+  words.size == 0
+    or ((any entry: Entry { spells(words, entry) }) and every earlier in 0..index {
+      words_in(lines[earlier]).size == 0 or words_in(lines[earlier])[0] != words[0]
+    })
+}
+
+// Whether one of the first `count` lines spells the entry.
+spec fn says(lines: [[u8]], count: Int, entry: Entry) -> Bool {
+  count <= lines.size and any index in 0..count { spells(words_in(lines[index]), entry) }
+}
+
+spec fn words_in(line: [u8]) -> [[u8]] {
+  line.cut('#').0.split_where(byte => byte is ' ' | '\t').filter(word => word.size > 0)
+}
+
 // Whether the entry is what these words say. Every word has a part in it.
 spec fn spells(words: [[u8]], entry: Entry) -> Bool {
+  words.size > 0 and words[0] == first_word(entry) and match entry {
+    :min_counter(counter) => words.size == 2 and spells_number(words[1], counter)
+    :flash(limit) => words.size == 2 and spells_number(words[1], limit)
+    :slot(_, slot) => spells_slot(words, slot)
+  }
+}
+
+spec fn first_word(entry: Entry) -> [u8] {
   match entry {
-    :min_counter(counter) =>
-      words.size == 2 and words[0] == "min-counter".bytes and spells_number(words[1], counter)
-    :flash(limit) =>
-      words.size == 2 and words[0] == "flash".bytes and spells_number(words[1], limit)
-    :slot(kind, slot) => spells_slot(words, slot) and words[0] == kind.name.bytes
+    :min_counter(_) => "min-counter".bytes
+    :flash(_) => "flash".bytes
+    :slot(kind, _) => kind.name.bytes
   }
 }
 
