@@ -191,6 +191,21 @@ fn parse_number(word: [u8]) -> Limit? {
   word.parse_digits(10)
 }
 
+// Of a line with no comment, only spaces and tabs are left out of its words.
+pub proof fn words_keep_every_byte(line: [u8]) {
+  require not line.has('#')
+  decreases line.size
+
+  claim words_in(line).flat_map(word => word) == line.filter(byte => byte != ' ' and byte != '\t')
+
+  if line.find_where(byte => byte is ' ' | '\t') is some(end) {
+    words_keep_every_byte(line[end + 1..])
+    prove words_in(line) == (if end == 0 { [] } else { [line[..end]] }) + words_in(line[end + 1..])
+    prove line == line[..end] + [line[end]] + line[end + 1..]
+    prove line[..end].filter(byte => byte != ' ' and byte != '\t') == line[..end]
+  }
+}
+
 // An image passes the device's minimum and fits it exactly when it meets every line of the file.
 pub proof fn fitting_meets_every_line(
   lines: [[u8]],
