@@ -435,3 +435,20 @@ test "an image that meets every limit exactly is accepted" with scenarios {
     expect scan_for(board, board_image()) == CommandResult { stdout: table_text }
   })
 }
+
+test "a device file that fails to be read is never taken for a shorter one" with scenarios {
+  with_tool(() => {
+    // Only the last line refuses the image.
+    slots = "loader optional\nkernel optional\nconfig optional\n"
+    write_file("board", "min-counter 7\n{slots}{"\n".repeat(20_000)}flash 151\n")
+    write_file("boot.img", board_image())
+    simulate(only: [:error], () => {
+      outcome = run_command("boot.img --key key --device board")
+      files = ["key file", "device file", "image"]
+      expect outcome == refused("the image's size is 152, which is 1 over the flash's 151")
+        or files.any(
+          file => outcome == trouble("can't read the {file}: the system reported an error")
+        )
+    })
+  })
+}

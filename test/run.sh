@@ -7,7 +7,7 @@ make_image() { python3 "$(dirname "$0")/../demo/make_image.py" key "$@"; }
 # Checks an image, and compares the exit code and all that's printed with the expected ones.
 expect_scan() {
   code=0
-  timeout 50 "$PROGRAM" "$1" --key "${key_file:-key}" --min-counter 7 > printed 2>&1 || code=$?
+  timeout 50 "$PROGRAM" "$1" --key "${key_file:-key}" "${target:---min-counter=7}" > printed 2>&1 || code=$?
   printf '%s\n' "$3" | diff - printed
   [ "$code" = "$2" ] || { echo "$1: expected exit code $2, but got $code"; exit 1; }
 }
@@ -41,6 +41,7 @@ head -c 80 small.img | expect_scan /dev/stdin 1 \
 # An endless file is turned away without being loaded.
 expect_scan /dev/zero 1 "bootscan: refused: it isn't a boot image, since it doesn't start with BOOTIMG1"
 (key_file=/dev/zero; expect_scan small.img 2 'bootscan: the key file has to hold 32 hex digits on one line')
+(target=--device=/dev/zero; expect_scan small.img 2 'bootscan: the device file is over 64 KiB')
 
 # So is one whose manifest is forged or too old. Its writer is cut off long before it has finished.
 expect_early_refusal() {
@@ -64,3 +65,27 @@ kernel    0x00000034  0x00000040  67108864
 recovery  0x08000040  0x0800004c  67108864
 config    0x1000004c  0x10000058         7
 loader    0x1000005f  0x1000006b        16'
+
+# The same image fits a device with nothing to spare. Its file is the largest, and comes down a pipe.
+cat > board <<END
+min-counter 8
+flash 0x1000007b
+loader required at 0x1000006b
+kernel required max 64M align 64
+config optional max 1K
+recovery optional max 65536K
+END
+{ cat board; yes ''; } | head -c 64K | (target=--device=/dev/stdin; expect_scan large.img 0 \
+'accepted: tag matches, counter 8, device minimum 8
+section    marker at  payload at      size  free
+kernel    0x00000034  0x00000040  67108864     0
+recovery  0x08000040  0x0800004c  67108864     0
+config    0x1000004c  0x10000058         7  1017
+loader    0x1000005f  0x1000006b        16     -
+flash: 268435579 of 268435579 bytes used')
+
+printf 'min-counter 8\nflash 256M\nloader required\nkernel required max 32M\nconfig optional\n' > board
+(target=--device=board; expect_scan large.img 1 \
+"bootscan: refused: the kernel section's size is 67108864, which is 33554432 over its limit of 33554432
+bootscan: refused: the device has no place for the recovery section
+bootscan: refused: the image's size is 268435579, which is 123 over the flash's 268435456")
