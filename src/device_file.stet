@@ -149,7 +149,6 @@ fn parse_slot(words: [[u8]]) -> Slot fails Problem {
 
   var slot = Slot { is_required }
   for pair in 1..words.size / 2 {
-    invariant slot.is_required == is_required
     invariant spells_limits(words, pair, slot)
 
     add_limit(edit slot, words[2 * pair], words[2 * pair + 1])
@@ -201,7 +200,6 @@ pub proof fn words_keep_every_byte(line: [u8]) {
   if line.find_where(byte => byte is ' ' | '\t') is some(end) {
     words_keep_every_byte(line[end + 1..])
     prove words_in(line) == (if end == 0 { [] } else { [line[..end]] }) + words_in(line[end + 1..])
-    prove line == line[..end] + [line[end]] + line[end + 1..]
     prove line[..end].filter(byte => byte != ' ' and byte != '\t') == line[..end]
   }
 }
