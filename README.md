@@ -1,7 +1,8 @@
 # bootscan
 
-Checks a boot image before it's flashed. It verifies the manifest's keyed tag, compares the anti-rollback counter with the device's minimum, and finds the loader, kernel, config and recovery sections. Then it prints a table of them, or refuses the image and says why.
+Checks a boot image before it's flashed. It verifies the manifest's keyed tag, compares the anti-rollback counter with the device's minimum, and finds the loader, kernel, config and recovery sections. Given a device file, it also checks that they fit the device. Then it prints a table of them, or refuses the image and says why.
 
+    bootscan IMAGE --key FILE --device FILE
     bootscan IMAGE --key FILE --min-counter N
 
 The key file holds the build machine's key, as 32 hex digits on one line. The exit code is 0 if the image is accepted, 1 if it's refused, and 2 if it couldn't be checked or the table couldn't be written. Only an accepted image prints anything on standard output. The one exception to both is `bootscan --help`, with no other argument, which prints the usage and exits with 0.
@@ -33,6 +34,44 @@ Before you rely on the tag, know that:
 
 Offsets count from the start of the image, and a size is that of the payload, in bytes. The `<KERNEL>` inside the loader's payload was ignored.
 
+## The device file
+
+With `--min-counter`, a signed image passes even if it has no loader, or a kernel that's too big. To catch those, describe the device once, and give that file with `--device` instead:
+
+    # Board C
+    min-counter 7
+    flash 64M
+    loader required at 0x40 max 64K
+    kernel required max 32M align 4K
+    config optional
+
+Spaces or tabs separate words, `#` starts a comment, and blank lines and CRLF are fine. Lines come in any order, and no two may start with the same word.
+
+- `min-counter N` must be there, and acts as `--min-counter` does.
+- `flash N` limits the whole image's size, with its manifest and padding.
+- A kind's line says `required` (present and not empty) or `optional`. Limits may follow, in any order and each at most once, and they apply whenever the section is present:
+  - `max N` is the largest payload.
+  - `at N` is the offset where the payload must start.
+  - `align N`, a power of two, must divide that offset. It can't be given with `at`.
+- A kind with no line has no place on the device.
+
+A number is hex after `0x`, or decimal, which may end in `K` (1024) or `M` (1048576). The counter must be below 2^32, and the others below 2^63. A file that's unreadable, is over 64 KiB or breaks these rules exits with 2. The message gives the number of its first bad line, but never its name or its text.
+
+A sound image that doesn't fit is refused, with a line for every misfit. One that fits gets a `free` column, which is `max` less the size, and a last line if `flash` is given. With the image from above:
+
+    $ printf 'min-counter 7\nflash 96\nloader required\nkernel required align 16\n' > tmp/board
+    $ tmp/main tmp/boot.img --key tmp/key --device tmp/board
+    bootscan: refused: the kernel payload is at 0x0000005c, which isn't a multiple of 16
+    bootscan: refused: the image's size is 99, which is 3 over the flash's 96
+    $ printf 'min-counter 7\nflash 128\nloader required\nkernel required max 32\n' > tmp/board
+    $ tmp/main tmp/boot.img --key tmp/key --device tmp/board
+    accepted: tag matches, counter 7, device minimum 7
+    section   marker at  payload at  size  free
+    loader   0x00000034  0x00000040    16     -
+    kernel   0x00000050  0x0000005c     7    25
+    absent: config, recovery
+    flash: 99 of 128 bytes used
+
 ## The layout
 
 Numbers are unsigned and little-endian. An image starts with its manifest:
@@ -59,16 +98,23 @@ Of the check, for any bytes, key and minimum:
 - The verdict depends on the key only by whether the tag matches. So it gives away neither the key nor the tag that would have matched.
 - The check always ends, and no image can crash it, short of running out of memory.
 
+Of a device file, for any bytes:
+- It's read only if every line follows the rules above, and the device then has just what the lines say. Outside comments, each word is used, and only spaces, tabs and line endings are dropped.
+- A file that could be read is turned down only for a bad line, and then the first is named, or for having no `min-counter`.
+- An image meets that device's minimum and fits it exactly when it meets every line of the file, and has no section without a line.
+
 Of the command:
-- It exits with 0 only if the bytes that it read from the named image passed with the given key and minimum, and its table is all that was printed, or if help alone was asked for. It prints no table before then.
-- The table's heading has the image's counter and the given minimum. Its rows have the kind, offsets and size of each section, in order, and it calls just the other kinds absent.
-- It exits with 1 only if the image isn't sound, and the reason is then the file's first fault, even when an early look at the manifest turns the file away. This supposes that the file doesn't change while it's read.
-- Once its command line has been read, it accepts any sound image, unless a read or a write fails or the key file holds no key. Those exit with 2.
+- It exits with 0 only if the bytes that it read from the named image passed with the given key and minimum and fit any given device, and its table is all that was printed, or if help alone was asked for. It prints no table before then.
+- The table's heading has the image's counter and the given minimum. Its rows have the kind, offsets and size of each section, in order, and it calls just the other kinds absent. With a device file, `free` is each section's `max` less its size, and the flash line has the image's size and the flash's.
+- It exits with 1 only if the image isn't sound or doesn't fit. If it isn't sound, the reason is the file's first fault, even when an early look at the manifest turns the file away. This supposes that the file doesn't change while it's read.
+- Only a sound image is refused for not fitting. That refusal has a line for each of its misfits and no others, with true numbers and in NOTES.md's order.
+- Once its command line has been read, it accepts any sound image that fits, unless a read or a write fails, the key file holds no key or the device file is bad. Those exit with 2.
+- It reads the key, then any device file, and then the image.
 - It loads the whole file only after the manifest has passed.
 - It can't crash, short of running out of memory. Printing the help or a command line's error is left out of this.
 - The key is the one that the key file's 32 hex digits spell.
-- Each refusal, bad key file and failed read or write gets a message.
-- Messages come from two functions, and neither is given the key. One is given only the reason for a refusal, or which file failed and how, with no file's name. The other is given only the command line's error.
+- Each refusal, bad key file, bad device file and failed read or write gets a message.
+- Messages come from two functions, and neither is given the key. One is given only the reason for a refusal, or which file failed and how, with no file's name or text. The other is given only the command line's error.
 
 The proofs stop at the library. They rely on its claims for the search, the hashes and hex, and take what it returns as the command line's options and a file's bytes. They don't say that SipHash or SHA-256 is hard to forge, or anything about timing.
 
@@ -77,6 +123,7 @@ That the four markers compile into a searcher is checked on every run that searc
 ## What's only tested
 
 - Reading the options, and that a message about them doesn't crash or repeat a key that was typed among them.
+- Which rule a device file's bad line is said to break, and that a file of 64 KiB is read and a longer one isn't.
 - The wording of each message, and that it shows its reason's numbers in the right places.
 - That the library lays the table's rows out as lines and columns, and the spelling of the markers and of the kinds' names.
 - Reading from files and pipes, with reads and writes that fail, and that an early refusal leaves the rest of a pipe unread.

@@ -15,8 +15,8 @@ const exit_refused: u8 = 1
 const exit_trouble: u8 = 2
 
 // Checks a boot image and prints its sections. Exits with 0 if the image is accepted, with 1 if
-// it's refused, and with 2 if it couldn't be checked. Give exactly one of --device
-// and --min-counter.
+// it's refused, and with 2 if it couldn't be checked.
+// Give exactly one of --device and --min-counter.
 data Options {
   image: cli.File,
   key: cli.File,      // a file that holds the build machine's key, as 32 hex digits
