@@ -1,7 +1,7 @@
 # Notes
 
 ## Open questions
-None.
+- Should `--min-counter N` be able to go below the device file's `min-counter`? The ticket says that N is the minimum that the counter is compared with, but rule 9 says that an accepted image meets every line of the file, and the ticket doesn't lift that. So for now N can only raise the minimum: with `min-counter 8` and N = 5, an image whose counter is 7 is refused as "below the device's minimum of 8". Updates only move a unit's minimum on, so such an N suggests a misread unit or the wrong file. If you want that image accepted, rule 9 needs an exception.
 
 ## Rules that must always hold
 1. An image is never accepted unless its tag matches the exact bytes of its manifest, under my key.
@@ -15,9 +15,12 @@ None.
 9. With a device file, an image is accepted exactly when it's sound and meets every line of that file.
 10. A refusal for not fitting names every misfit, and only true ones.
 11. Outside comments, no word of a device file is ever silently skipped.
+12. With both `--device` and `--min-counter N`, an image whose counter is below N is never accepted.
+13. With just one of those two, the verdict and the table go by that one's minimum alone.
 
 ## Other rules
 - The refusal of an unsound image gives the first fault that's found, in this order: the manifest's size, its magic, its tag, its counter, the sections from first to last, and the digest. A section that's both cut short and a repeat is refused for being cut.
+- With both options, the counter is compared with N and then with the device file's `min-counter`, and a refusal gives the first that it's below. Either makes the image unsound. The table's heading shows N, even if the file's minimum is higher.
 - Only a sound image is compared with the device. Its misfits go by kind (loader, kernel, config, recovery), with the flash last. Within a kind, the order is: no place, absent, empty, over `max`, not at `at`, and not a multiple of `align`.
 - Only a device file makes a section required.
 - The key file is read first, then the device file, and then the image. The first that's bad ends the run.
@@ -25,6 +28,6 @@ None.
 - In a device file, only LF or CRLF ends a line or a comment, and only spaces and tabs separate words. So a byte order mark, or a lone CR outside a comment, makes its line bad. A comment may hold any bytes, and may start in the middle of a word.
 - A device file's words, `0x`, `K` and `M` must be in the case shown, but hex digits may be in either. A hex number takes no `K` or `M`, and a leading zero doesn't mean octal.
 - No message shows the key, any part of a bad key file or a bad device file, or the tag that would have matched. A key may be typed in the wrong place, so no message repeats a file's name or an unknown option either. It says which file, or which argument by its number.
-- `--key` has no default, and exactly one of `--device` and `--min-counter` must be given. Giving any of them twice is an error.
+- `--key` has no default, and at least one of `--device` and `--min-counter` must be given. Giving any of them twice is an error.
 - `--help` and `-h` exit with 0 only when given alone. With any other argument they're an error, so that a script can't take help for acceptance.
 - A dump that has extra bytes after the image, such as erased flash, is refused, since the digest covers the padding too.
