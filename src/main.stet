@@ -7,7 +7,7 @@ import ./device { Misfit, Target }
 import ./device_file { BadDevice }
 import ./image_file
 import ./key_file { BadKey }
-import ./manifest { Untrusted }
+import ./manifest { Minimum, Untrusted }
 import ./report
 import ./sections { Section }
 
@@ -79,7 +79,7 @@ fn run(options: Options) fails Failure {
 
   key = key_file.load(options.key.path()) catch reason { fail :bad_key(reason) }
   target = load_target(options) catch reason { fail :bad_device(reason) }
-  minimum = target.min_counter()
+  minimum = Minimum(target.min_counter())
   image = image_file.load(options.image.path(), key, minimum) catch failure {
     fail match failure {
       Untrusted(reason) => :refused(:untrusted(reason))
@@ -193,7 +193,7 @@ spec fn is_table_for(text: [u8], options: Options) -> Bool {
         key_path == options.key.path()
           and image_path == options.image.path()
           and is_target(target, options)
-          and boot_image.is_authentic(image, key, target.min_counter())
+          and boot_image.is_authentic(image, key, Minimum(target.min_counter()))
           and image_size == image.size
           and shown.counter == image.load_le32(8)
           and sections.is_layout(image, 52, shown.sections)
@@ -211,8 +211,8 @@ spec fn is_real(failure: Failure, options: Options) -> Bool {
       path == options.key.path() and any target: Target {
         is_target(target, options) and every image: List<u8> {
           if is_in_file(image, options.image.path()) {
-            not boot_image.is_sound(image, key, target.min_counter())
-              and boot_image.is_first_fault(image, key, target.min_counter(), reason)
+            not boot_image.is_sound(image, key, Minimum(target.min_counter()))
+              and boot_image.is_first_fault(image, key, Minimum(target.min_counter()), reason)
           }
         }
       }
@@ -240,7 +240,7 @@ spec fn are_misfits_of_sound_image(misfits: [Misfit], options: Options) -> Bool 
         key_path == options.key.path()
           and (options.device is some(file) and device_path == file.path())
           and image_path == options.image.path()
-          and boot_image.is_authentic(image, key, board.min_counter)
+          and boot_image.is_authentic(image, key, Minimum(board.min_counter))
           and any layout: List<Section> {
             sections.is_layout(image, 52, layout)
               and not board.fits(layout, image.size)
