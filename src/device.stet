@@ -1,4 +1,5 @@
 // Describes a device, and finds the ways in which a sound image doesn't fit it.
+import ./manifest { Minimum }
 import ./sections { Kind, Section, show_offset }
 
 // A size or an offset, in bytes.
@@ -13,18 +14,8 @@ pub data Device { min_counter: u32, flash: Limit?, slots: [Slot?; 4] }
 
 pub fn Device.slot(self, kind: Kind) -> Slot? { @slots[Int(kind)] }
 
-// What an image is checked against: a whole device, or only its minimum counter.
-pub type Target = device(Device) | counter_only(u32)
-
-pub fn Target.min_counter(self) -> u32 {
-  claim if self is :device(device) { result == device.min_counter }
-  claim if self is :counter_only(minimum) { result == minimum }
-
-  match self {
-    :device(device) => device.min_counter
-    :counter_only(minimum) => minimum
-  }
-}
+// What an image is checked against: a minimum counter, and a whole device if one was described.
+pub data Target { minimum: Minimum, device: Device? = none }
 
 pub type Misfit =
   | no_place(Kind)

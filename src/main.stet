@@ -1,4 +1,4 @@
-// bootscan IMAGE --key FILE (--device FILE | --min-counter N)
+// bootscan IMAGE --key FILE [--device FILE] [--min-counter N]
 import cli
 import io
 import system { FsError }
@@ -16,15 +16,16 @@ const exit_trouble: u8 = 2
 
 // Checks a boot image and prints its sections. Exits with 0 if the image is accepted, with 1 if
 // it's refused, and with 2 if it couldn't be checked.
-// Give exactly one of --device and --min-counter.
+// Give --device, --min-counter or both. With both, the counter has to be at least N, and the
+// image still has to meet every line of the device file.
 data Options {
   image: cli.File,
   key: cli.File,      // a file that holds the build machine's key, as 32 hex digits
   device: cli.File?,  // a file that gives the device's minimum counter, and what fits on it
-  min_counter: u32?,  // the lowest anti-rollback counter that the device accepts
+  min_counter: u32?,  // the lowest anti-rollback counter that this unit accepts
 }
-  where (device is none) != (min_counter is none),
-    "exactly one of --device and --min-counter is needed"
+  where device is not none or min_counter is not none,
+    "at least one of --device and --min-counter is needed"
 
 Options is cli.Cli {
   image as "IMAGE", key as "--key FILE", device as "--device FILE", min_counter as "--min-counter N"
@@ -79,7 +80,7 @@ fn run(options: Options) fails Failure {
 
   key = key_file.load(options.key.path()) catch reason { fail :bad_key(reason) }
   target = load_target(options) catch reason { fail :bad_device(reason) }
-  minimum = Minimum(target.min_counter())
+  minimum = target.minimum
   image = image_file.load(options.image.path(), key, minimum) catch failure {
     fail match failure {
       Untrusted(reason) => :refused(:untrusted(reason))
@@ -88,7 +89,7 @@ fn run(options: Options) fails Failure {
   }
 
   accepted = boot_image.inspect(image, key, minimum) catch reason { fail :refused(reason) }
-  if target is :device(board) {
+  if target.device is some(board) {
     misfits = board.misfits(accepted.sections, image.size)
     if not misfits.is_empty() { fail :does_not_fit(misfits) }
   }
@@ -99,8 +100,13 @@ fn run(options: Options) fails Failure {
 }
 
 fn load_target(options: Options) -> Target fails BadDevice {
-  if options.device is some(file) { return :device(device_file.load(file.path())) }
-  :counter_only(options.min_counter else panic("one of the two options is given"))
+  if options.device is some(file) {
+    board = device_file.load(file.path())
+    unit = options.min_counter else board.min_counter
+    return Target { minimum: Minimum(unit, factory: board.min_counter), device: board }
+  }
+
+  Target { minimum: Minimum(options.min_counter else panic("one of the two options is given")) }
 }
 
 fn report_failure(failure: Failure) -> u8 {
@@ -193,11 +199,11 @@ spec fn is_table_for(text: [u8], options: Options) -> Bool {
         key_path == options.key.path()
           and image_path == options.image.path()
           and is_target(target, options)
-          and boot_image.is_authentic(image, key, Minimum(target.min_counter()))
+          and boot_image.is_authentic(image, key, target.minimum)
           and image_size == image.size
           and shown.counter == image.load_le32(8)
           and sections.is_layout(image, 52, shown.sections)
-          and (if target is :device(board) { board.fits(shown.sections, image.size) })
+          and (if target.device is some(board) { board.fits(shown.sections, image.size) })
           and text == rendered.bytes
       }
     }
@@ -211,8 +217,8 @@ spec fn is_real(failure: Failure, options: Options) -> Bool {
       path == options.key.path() and any target: Target {
         is_target(target, options) and every image: List<u8> {
           if is_in_file(image, options.image.path()) {
-            not boot_image.is_sound(image, key, Minimum(target.min_counter()))
-              and boot_image.is_first_fault(image, key, Minimum(target.min_counter()), reason)
+            not boot_image.is_sound(image, key, target.minimum)
+              and boot_image.is_first_fault(image, key, target.minimum, reason)
           }
         }
       }
@@ -240,7 +246,10 @@ spec fn are_misfits_of_sound_image(misfits: [Misfit], options: Options) -> Bool 
         key_path == options.key.path()
           and (options.device is some(file) and device_path == file.path())
           and image_path == options.image.path()
-          and boot_image.is_authentic(image, key, Minimum(board.min_counter))
+          and boot_image.is_authentic(image, key, Minimum {
+            unit: options.min_counter else board.min_counter,
+            factory: board.min_counter,
+          })
           and any layout: List<Section> {
             sections.is_layout(image, 52, layout)
               and not board.fits(layout, image.size)
@@ -251,13 +260,19 @@ spec fn are_misfits_of_sound_image(misfits: [Misfit], options: Options) -> Bool 
   }
 }
 
-// Whether this is the device that was read from the options' file, or else their minimum.
+// Whether this has the device that was read from the options' file, if they name one, and their
+// minimums. The unit's is --min-counter, and only without that is it the file's.
 spec fn is_target(target: Target, options: Options) -> Bool {
-  match target {
-    :device(board) => any device_file.load(path) returned loaded {
-      options.device is some(file) and path == file.path() and loaded == board
+  match options.device {
+    some(file) => any device_file.load(path) returned board {
+      path == file.path()
+        and target.device == board
+        and target.minimum.factory == board.min_counter
+        and target.minimum.unit == (options.min_counter else board.min_counter)
     }
-    :counter_only(minimum) => options.device is none and options.min_counter == minimum
+    none => target.device is none
+      and target.minimum.factory is none
+      and options.min_counter == target.minimum.unit
   }
 }
 

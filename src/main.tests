@@ -238,6 +238,7 @@ test "help exits with 0 only if nothing else was asked for" with scenarios {
     alone = run_command(help)
     expect alone.exit_code == 0 and alone.stderr == ""
     expect alone.stdout.starts_with("usage: bootscan [options] IMAGE\n")
+    expect alone.stdout.contains("Give --device, --min-counter or both.")
 
     // In the first of these, a script has passed on the name of an image.
     for others in [
@@ -378,17 +379,32 @@ test "a key that's given as the device file, or as its name, isn't shown" (key: 
   })
 }
 
-test "exactly one of a device file and a minimum has to be given, once" with scenarios {
+test "at least one of a device file and a minimum has to be given, and neither twice"
+    with scenarios {
   with_tool(() => {
     write_file("board", "min-counter 7\nloader required\nkernel required\nconfig optional\n")
     write_file("boot.img", board_image())
     expect run_command("boot.img --key key --device board").exit_code == 0
     expect run_command("boot.img --key key --device board --device board")
       == trouble("--device was given twice (see --help)")
-    for command in ["boot.img --key key", "boot.img --key key --device board --min-counter 7"] {
-      expect run_command(command)
-        == trouble("exactly one of --device and --min-counter is needed (see --help)")
-    }
+    expect run_command("boot.img --key key --device board --min-counter 7 --device board")
+      == trouble("--device was given twice (see --help)")
+    expect run_command("boot.img --key key --device board --min-counter 7 --min-counter 7")
+      == trouble("--min-counter was given twice (see --help)")
+    expect run_command("boot.img --key key")
+      == trouble("at least one of --device and --min-counter is needed (see --help)")
+
+    table_text = """
+      accepted: tag matches, counter 7, device minimum 7
+      section   marker at  payload at  size  free
+      loader   0x00000034  0x00000040    16     -
+      kernel   0x00000054  0x00000060    40     -
+      config   0x00000088  0x00000094     0     -
+      absent: recovery
+
+      """
+    expect run_command("boot.img --key key --device board --min-counter 7")
+      == CommandResult { stdout: table_text }
   })
 }
 
@@ -450,5 +466,82 @@ test "a device file that fails to be read is never taken for a shorter one" with
           file => outcome == trouble("can't read the {file}: the system reported an error")
         )
     })
+  })
+}
+
+// Gives both options, and checks that their order makes no difference.
+fn scan_for_unit(device_text: [u8], minimum: u32, image: [u8]) -> CommandResult {
+  write_file("board", device_text)
+  write_file("other.img", image)
+  outcome = run_command("other.img --key key --device board --min-counter {minimum}")
+  expect run_command("other.img --key key --min-counter {minimum} --device board") == outcome
+  outcome
+}
+
+fn rolled_back(counter: u32, minimum: u32) -> CommandResult {
+  refused("the anti-rollback counter is {counter}, below the device's minimum of {minimum}")
+}
+
+test "a unit's minimum is the one in the heading and in the refusal" with scenarios {
+  board = """
+    # Board C
+    min-counter 5
+    flash 1K
+    loader required at 0x40 max 64
+    kernel required max 0x100 align 32
+    config optional
+
+    """
+  with_tool(() => {
+    for minimum in [u32(4), 6, 7] {
+      table_text = """
+        accepted: tag matches, counter 7, device minimum {minimum}
+        section   marker at  payload at  size  free
+        loader   0x00000034  0x00000040    16    48
+        kernel   0x00000054  0x00000060    40   216
+        config   0x00000088  0x00000094     0     -
+        absent: recovery
+        flash: 152 of 1024 bytes used
+
+        """
+      expect scan_for_unit(board, minimum, board_image()) == CommandResult { stdout: table_text }
+    }
+
+    expect scan_for_unit(board, 8, board_image()) == rolled_back(7, 8)
+  })
+}
+
+test "a unit's minimum can't let in a counter that's below the device file's" with scenarios {
+  board = "min-counter 9\nloader required\nkernel required\nconfig optional\n"
+  with_tool(() => {
+    expect scan_for_unit(board, 0, board_image()) == rolled_back(7, 9)
+    expect scan_for_unit(board, 7, board_image()) == rolled_back(7, 9)
+    expect scan_for_unit(board, 8, board_image()) == rolled_back(7, 8)
+  })
+}
+
+test "a unit's minimum is checked after the tag, and before the sections and the fit"
+    with scenarios {
+  board = "min-counter 0\nflash 128\nloader required\nkernel required max 32\n"
+  with_tool(() => {
+    expect scan_for_unit(board, 8, signed_image(7, section("<LOADER>", ""), key: [9; 16]))
+      == refused("the manifest's tag doesn't match, so it was changed or signed with another key")
+    expect scan_for_unit(board, 8, backward_image()[..52]) == rolled_back(7, 8)
+    expect scan_for_unit(board, 0xffff_ffff, backward_image()) == rolled_back(7, 0xffff_ffff)
+    expect scan_for_unit(board, 7, backward_image()) == refused_for([
+      "the loader section is required, but empty",
+      "the kernel section's size is 40, which is 8 over its limit of 32",
+      "the device has no place for the recovery section",
+      "the image's size is 134, which is 6 over the flash's 128",
+    ])
+  })
+}
+
+test "a unit's minimum doesn't excuse a bad device file" with scenarios {
+  with_tool(() => {
+    expect scan_for_unit("loader required\nkernel required\nconfig optional\n", 7, board_image())
+      == trouble("the device file has to give a min-counter")
+    expect scan_for_unit("min-counter 0x100000000\n", 7, board_image())
+      == trouble("line 1 of the device file is bad: the counter has to be below 2^32")
   })
 }

@@ -5,7 +5,7 @@ import ./device { Device, Slot, Target }
 import ./sections { Kind, Section, show_offset }
 
 pub fn render(accepted: Accepted, image_size: Size, target: Target) -> Text {
-  spec minimum = target.min_counter()
+  spec minimum = target.minimum.unit
   claim any unicode.format_table(rows, _) returned lines {
     is_table_of(rows, accepted.sections, target)
       and result
@@ -17,7 +17,7 @@ pub fn render(accepted: Accepted, image_size: Size, target: Target) -> Text {
 
   rows = table_rows(accepted.sections, target)
   var report =
-    "accepted: tag matches, counter {accepted.counter}, device minimum {target.min_counter()}\n"
+    "accepted: tag matches, counter {accepted.counter}, device minimum {target.minimum.unit}\n"
   report.add(unicode.format_table(rows, [:left, :right, :right, :right, :right]))
   report.add(absent_line(accepted.sections))
   report.add(flash_line(image_size, target))
@@ -28,7 +28,7 @@ fn table_rows(found: [Section], target: Target) -> List<List<Text>> {
   claim is_table_of(result, found, target)
 
   var headings: List<Text> = ["section", "marker at", "payload at", "size"]
-  if target is :device(_) { headings.push("free") }
+  if target.device is not none { headings.push("free") }
   [headings] + found.map(section => table_row(section, target))
 }
 
@@ -42,7 +42,7 @@ fn table_row(section: Section, target: Target) -> List<Text> {
     "{section.size}",
   ]
 
-  if target is :device(board) {
+  if target.device is some(board) {
     row.push(
       if board.slot(section.kind)?.max is some(limit) { "{limit - section.size}" } else { "-" }
     )
@@ -52,13 +52,12 @@ fn table_row(section: Section, target: Target) -> List<Text> {
 }
 
 fn flash_line(image_size: Size, target: Target) -> Text {
-  claim result == match target {
-    :device(Device { flash: some(flash), .. }) => "flash: {image_size} of {flash} bytes used\n"
+  claim result == match target.device {
+    some(Device { flash: some(flash), .. }) => "flash: {image_size} of {flash} bytes used\n"
     else => ""
   }
 
-  :device(board) = target else return ""
-  flash = board.flash else return ""
+  flash = target.device?.flash else return ""
   "flash: {image_size} of {flash} bytes used\n"
 }
 
@@ -84,20 +83,20 @@ fn absent_kinds(found: [Section]) -> List<Kind> {
 // Whether the rows are the headings, and then one for each section, in order.
 spec fn is_table_of(rows: [List<Text>], found: [Section], target: Target) -> Bool {
   rows.size == 1 + found.size
-    and match target {
-      :device(_) => rows[0] == ["section", "marker at", "payload at", "size", "free"]
-      :counter_only(_) => rows[0] == ["section", "marker at", "payload at", "size"]
+    and match target.device {
+      some(_) => rows[0] == ["section", "marker at", "payload at", "size", "free"]
+      none => rows[0] == ["section", "marker at", "payload at", "size"]
     }
     and every i, section in found { is_row_of(rows[1 + i], section, target) }
 }
 
 spec fn is_row_of(row: [Text], section: Section, target: Target) -> Bool {
-  row.size == (if target is :device(_) { 5 } else { 4 })
+  row.size == (if target.device is not none { 5 } else { 4 })
     and row[0] == section.kind.name
     and row[1] == "0x{section.start.hex(8)}"
     and row[2] == "0x{(section.start + 12).hex(8)}"
     and row[3] == "{section.size}"
-    and if target is :device(board) {
+    and if target.device is some(board) {
       match board.slot(section.kind) {
         some(Slot { max: some(limit), .. }) => row[4] == "{limit - section.size}"
         else => row[4] == "-"

@@ -1,3 +1,4 @@
+import ./manifest { Minimum }
 import ./sections { Section }
 
 test "the columns widen for the largest size, and for offsets past 4 GiB" {
@@ -9,7 +10,7 @@ test "the columns widen for the largest size, and for offsets past 4 GiB" {
     ],
   }
 
-  expect render(accepted, 0x1_0000_004b, :counter_only(0)) == """
+  expect render(accepted, 0x1_0000_004b, Target { minimum: Minimum(0) }) == """
     accepted: tag matches, counter 4294967295, device minimum 0
     section     marker at   payload at        size
     recovery   0x00000034   0x00000040  4294967295
@@ -34,7 +35,8 @@ test "the free column widens for the largest limit, and there's no flash line wi
     Slot { is_required: false },
     none,
   ]
-  expect render(accepted, 83, :device(Device { min_counter: 0, flash: none, slots })) == """
+  device = Device { min_counter: 0, flash: none, slots }
+  expect render(accepted, 83, Target { minimum: Minimum(0), device }) == """
     accepted: tag matches, counter 1, device minimum 0
     section   marker at  payload at  size                 free
     config   0x00000034  0x00000040     0                    -
