@@ -70,6 +70,14 @@ fn run(options: Options) fails Failure {
   claim if succeeds { has_accepted(options) }
   claim if fails failure { is_real(failure, options) }
 
+  // Neither minimum can be used to get an old image past the other.
+  claim if succeeds {
+    every image_file.load(_, _, _) returned image {
+      (if options.min_counter is some(given) { image.load_le32(8) >= given })
+        and every device_file.load(_) returned board { image.load_le32(8) >= board.min_counter }
+    }
+  }
+
   // Nothing is printed until the image that was read has passed, with the user's key and minimum.
   claim never uses Stdout except [io.write_stdout]
   claim before io.write_stdout(text) { is_table_for(text, options) }
