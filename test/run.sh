@@ -7,7 +7,8 @@ make_image() { python3 "$(dirname "$0")/../demo/make_image.py" key "$@"; }
 # Checks an image, and compares the exit code and all that's printed with the expected ones.
 expect_scan() {
   code=0
-  timeout 50 "$PROGRAM" "$1" --key "${key_file:-key}" "${target:---min-counter=7}" > printed 2>&1 || code=$?
+  timeout 50 "$PROGRAM" "$1" --key "${key_file:-key}" "${target:---min-counter=7}" ${unit:+"$unit"} \
+    > printed 2>&1 || code=$?
   printf '%s\n' "$3" | diff - printed
   [ "$code" = "$2" ] || { echo "$1: expected exit code $2, but got $code"; exit 1; }
 }
@@ -89,3 +90,19 @@ printf 'min-counter 8\nflash 256M\nloader required\nkernel required max 32M\ncon
 "bootscan: refused: the kernel section's size is 67108864, which is 33554432 over its limit of 33554432
 bootscan: refused: the device has no place for the recovery section
 bootscan: refused: the image's size is 268435579, which is 123 over the flash's 268435456")
+
+# A unit's own minimum is in the heading, and neither it nor the file's can be got past.
+printf 'min-counter 5\nloader required\nkernel required max 64M\nconfig optional\nrecovery optional\n' > board
+(target=--device=board; unit=--min-counter=6; expect_scan large.img 0 \
+'accepted: tag matches, counter 8, device minimum 6
+section    marker at  payload at      size  free
+kernel    0x00000034  0x00000040  67108864     0
+recovery  0x08000040  0x0800004c  67108864     -
+config    0x1000004c  0x10000058         7     -
+loader    0x1000005f  0x1000006b        16     -')
+(target=--device=board; unit=--min-counter=7; expect_early_refusal old.img \
+  "bootscan: refused: the anti-rollback counter is 6, below the device's minimum of 7")
+
+printf 'min-counter 8\nloader required\n' > board
+(target=--device=board; unit=--min-counter=5; expect_early_refusal old.img \
+  "bootscan: refused: the anti-rollback counter is 6, below the device's minimum of 8")
