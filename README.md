@@ -4,6 +4,7 @@ Checks a boot image before it's flashed. It verifies the manifest's keyed tag, c
 
     bootscan IMAGE --key FILE --device FILE
     bootscan IMAGE --key FILE --min-counter N
+    bootscan IMAGE --key FILE --device FILE --min-counter N
 
 The key file holds the build machine's key, as 32 hex digits on one line. The exit code is 0 if the image is accepted, 1 if it's refused, and 2 if it couldn't be checked or the table couldn't be written. Only an accepted image prints anything on standard output. The one exception to both is `bootscan --help`, with no other argument, which prints the usage and exits with 0.
 
@@ -36,7 +37,7 @@ Offsets count from the start of the image, and a size is that of the payload, in
 
 ## The device file
 
-With `--min-counter`, a signed image passes even if it has no loader, or a kernel that's too big. To catch those, describe the device once, and give that file with `--device` instead:
+With `--min-counter` alone, a signed image passes even if it has no loader, or a kernel that's too big. To catch those, describe the device once, and give that file with `--device`:
 
     # Board C
     min-counter 7
@@ -47,7 +48,7 @@ With `--min-counter`, a signed image passes even if it has no loader, or a kerne
 
 Spaces or tabs separate words, `#` starts a comment, and blank lines and CRLF are fine. Lines come in any order, and no two may start with the same word.
 
-- `min-counter N` must be there, and acts as `--min-counter` does.
+- `min-counter N` must be there. It's the minimum that the board's units leave the factory with, and no image below it is accepted.
 - `flash N` limits the whole image's size, with its manifest and padding.
 - A kind's line says `required` (present and not empty) or `optional`. Limits may follow, in any order and each at most once, and they apply whenever the section is present:
   - `max N` is the largest payload.
@@ -71,6 +72,15 @@ A sound image that doesn't fit is refused, with a line for every misfit. One tha
     kernel   0x00000050  0x0000005c     7    25
     absent: config, recovery
     flash: 99 of 128 bytes used
+
+## A unit's own minimum
+
+Updates in the field move a unit's minimum on. To check an image for one unit, give its minimum as `--min-counter N` beside the board's device file, in either order. N is then the minimum in the table's heading, and an image that's below it is refused. The file is read and checked just as before.
+
+    $ tmp/main tmp/boot.img --key tmp/key --device tmp/board --min-counter 8
+    bootscan: refused: the anti-rollback counter is 7, below the device's minimum of 8
+
+N can't lower the file's `min-counter`. An image that reaches N but not the file's minimum is refused too, and that refusal gives the file's number.
 
 ## The layout
 
@@ -105,7 +115,8 @@ Of a device file, for any bytes:
 
 Of the command:
 - It exits with 0 only if the bytes that it read from the named image passed with the given key and minimum and fit any given device, and its table is all that was printed, or if help alone was asked for. It prints no table before then.
-- The table's heading has the image's counter and the given minimum. Its rows have the kind, offsets and size of each section, in order, and it calls just the other kinds absent. With a device file, `free` is each section's `max` less its size, and the flash line has the image's size and the flash's.
+- With both `--device` and `--min-counter N`, it never accepts an image whose counter is below N, or below the file's minimum. The reason for that refusal has N if the counter is below N, and otherwise the file's minimum. With one of the two options, only that one's minimum counts.
+- The table's heading has the image's counter, and N if it's given, or else the device file's minimum. Its rows have the kind, offsets and size of each section, in order, and it calls just the other kinds absent. With a device file, `free` is each section's `max` less its size, and the flash line has the image's size and the flash's.
 - It exits with 1 only if the image isn't sound or doesn't fit. If it isn't sound, the reason is the file's first fault, even when an early look at the manifest turns the file away. This supposes that the file doesn't change while it's read.
 - Only a sound image is refused for not fitting. That refusal has a line for each of its misfits and no others, with true numbers and in NOTES.md's order.
 - Once its command line has been read, it accepts any sound image that fits, unless a read or a write fails, the key file holds no key or the device file is bad. Those exit with 2.
