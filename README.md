@@ -102,30 +102,32 @@ Once its manifest has passed, an image is held in memory whole. One of 64 MiB ta
 Of the check, for any bytes, key and minimum:
 - An image is accepted only if its tag matches the exact manifest bytes, its counter is at least the minimum, and its body matches the signed digest.
 - Each section that's found has its marker and length at that offset, and lies wholly within the image. No two overlap or have the same kind.
-- Every marker in the body either starts a section or starts inside one, and then it's ignored.
+- No marker in the body is missed. Each one starts a section, unless it starts inside one, where it's ignored.
 - Every image that meets those rules and has a section passes the check. Padding that holds no whole marker can't spoil that, since two markers can never overlap.
-- A refusal's reason is true of the image, with the offsets and numbers that it gives, and is the first fault in NOTES.md's order.
+- A refusal's reason is true of the image, and is the first fault in NOTES.md's order.
 - The verdict depends on the key only by whether the tag matches. So it gives away neither the key nor the tag that would have matched.
 - The check always ends, and no image can crash it, short of running out of memory.
 
 Of a device file, for any bytes:
-- It's read only if every line follows the rules above, and the device then has just what the lines say. Outside comments, each word is used, and only spaces, tabs and line endings are dropped.
-- A file that could be read is turned down only for a bad line, and then the first is named, or for having no `min-counter`.
+- It's used only if every line follows the rules above, and the device then has just what the lines say. Outside comments, every word counts, and only spaces, tabs and line endings are dropped.
+- It's turned down only if it's unreadable, is too large, has a bad line or has no `min-counter`. Of several bad lines, the first is named.
 - An image meets that device's minimum and fits it exactly when it meets every line of the file, and has no section without a line.
 
 Of the command:
-- It exits with 0 only if the bytes that it read from the named image passed with the given key and minimum and fit any given device, and its table is all that was printed, or if help alone was asked for. It prints no table before then.
+- Help aside, it exits with 0 only if the bytes that it read from the named image passed the check, with the given key and minimum, and fit any given device. Only then does it print the table, and it prints nothing else on standard output.
 - With both `--device` and `--min-counter N`, it never accepts an image whose counter is below N, or below the file's minimum. The reason for that refusal has N if the counter is below N, and otherwise the file's minimum. With one of the two options, only that one's minimum counts.
 - The table's heading has the image's counter, and N if it's given, or else the device file's minimum. Its rows have the kind, offsets and size of each section, in order, and it calls just the other kinds absent. With a device file, `free` is each section's `max` less its size, and the flash line has the image's size and the flash's.
 - It exits with 1 only if the image isn't sound or doesn't fit. If it isn't sound, the reason is the file's first fault, even when an early look at the manifest turns the file away. This supposes that the file doesn't change while it's read.
-- Only a sound image is refused for not fitting. That refusal has a line for each of its misfits and no others, with true numbers and in NOTES.md's order.
+- Only a sound image is refused for not fitting. That refusal has a line for each of its misfits and no others, in NOTES.md's order.
 - Once its command line has been read, it accepts any sound image that fits, unless a read or a write fails, the key file holds no key or the device file is bad. Those exit with 2.
 - It reads the key, then any device file, and then the image.
-- It loads the whole file only after the manifest has passed.
+- It loads the whole image only after the manifest's tag has matched. That a low counter also stops it that early is only tested.
 - It can't crash, short of running out of memory. Printing the help or a command line's error is left out of this.
 - The key is the one that the key file's 32 hex digits spell.
 - Each refusal, bad key file, bad device file and failed read or write gets a message.
-- Messages come from two functions, and neither is given the key. One is given only the reason for a refusal, or which file failed and how, with no file's name or text. The other is given only the command line's error.
+- The code that writes messages is never given the key that was read. Apart from a command line's error, it gets only the reason for a refusal, or which file failed and how, with no file's name or text.
+
+For every refusal, what's proved is the reason, with the counters, offsets, sizes and limits that it holds. Putting it into words is only tested, and so is working out how far a size is over its limit.
 
 The proofs stop at the library. They rely on its claims for the search, the hashes and hex, and take what it returns as the command line's options and a file's bytes. They don't say that SipHash or SHA-256 is hard to forge, or anything about timing.
 
@@ -135,7 +137,7 @@ That the four markers compile into a searcher is checked on every run that searc
 
 - Reading the options, and that a message about them doesn't crash or repeat a key that was typed among them.
 - Which rule a device file's bad line is said to break, and that a file of 64 KiB is read and a longer one isn't.
-- The wording of each message, and that it shows its reason's numbers in the right places.
+- The wording of each message, and the numbers as it shows them.
 - That the library lays the table's rows out as lines and columns, and the spelling of the markers and of the kinds' names.
 - Reading from files and pipes, with reads and writes that fail, and that an early refusal leaves the rest of a pipe unread.
 - That the built program agrees with demo/make_image.py, which shares no code with it, on images of up to 256 MiB.
