@@ -26,3 +26,31 @@ Each item was read against its claims, and README.md now says less in three plac
 - A misfit's message could have the wrong amount over its limit.
 - The early look at the manifest could be given the wrong minimum, so that an old image was loaded whole before it was refused.
 - A readable device file is also turned down for being over 64 KiB, which the list left out.
+
+## 2027-01-07, a second review, of commit b479a6a
+
+**One minor bug was found.** It takes an unusual path, and never gets a bad image accepted. The key and the image below are those of README.md's "Try it".
+
+### The bug: with some paths, a message repeats a file's name, even if that's the key
+- **Input.** Go to a folder whose path is over 4,096 bytes, as `d=$(printf %0200d 0); for i in $(seq 21); do mkdir $d; cd $d; done` does in bash. Copy `key` and `boot.img` there, and give the key itself by mistake: `bootscan boot.img --key 000102030405060708090a0b0c0d0e0f --min-counter 7`.
+- **The right answer** is exit code 2 with only `bootscan: can't read the key file: no such file or folder`, as in any other folder. NOTES.md says that no message shows the key or repeats a file's name, since a key may be typed in the wrong place.
+- **What it did.** It exited with 2, and wrote the whole key to standard error:
+
+      Limits: denied a read of "000102030405060708090a0b0c0d0e0f", because the working folder has no path, so no relative name can be checked. Start the program in another folder
+      bootscan: can't read the key file: access is denied
+
+- **Two related inputs** also get a `Limits:` line with the file's name, then "access is denied" and exit code 2. `cat` reads those files and the image is sound, so by rule 6 it should be accepted. One is `bootscan boot.img --key key --min-counter 7` in that folder. The other, in any folder, is `bootscan /proc/thread-self/fd/0 --key key --min-counter 7 < boot.img`.
+
+A release build does the same. In a folder whose path has 4,028 bytes, all is well.
+
+### What else was tried, on the built program
+- 28,512 command lines, with 33 odd names for each of the three files, in every order, with and without `=` and `--`. Also 20,000 random ones, many with a key joined to an option, and 27 ways to write N. None crashed or showed the key.
+- Files reached by `..` after a link, by 40 links, by `/dev/fd` and `/proc`, from a deleted working folder, and under folders that can't be listed. Also links and folders that were swapped while the program waited for its key, and 200 runs, 16 at a time.
+- Each file from a deleted file, a named pipe, and a non-blocking pipe that gave a byte at a time. A key and a device file typed at a terminal, and outputs that were non-blocking and full. A socket as `/dev/stdin` exits with 2.
+- Errors injected into `read`, `pread`, `fstat`, `close` and `write`. Each run exited with 2 or gave the right verdict. It also works without `openat2`, and under valgrind.
+- A marker at each offset around eight likely buffer sizes, from a file and from a pipe. Fourteen kinds of padding, of 128 MiB each, took under 0.3 s each. A 40 GiB file that isn't an image was refused at once.
+
+### For the owner to decide
+The four questions above are still open. This one also follows README.md, but could hurt a user.
+
+5. **Should a device file that's been cut short be noticed?** Today what's left is used if it reads as a whole file, so a copy or a script that stops early can loosen the check with no warning. `loader required\nkernel required\nmin-counter 70\n` refuses the image, whose counter is 7. Without its last two bytes, it says `min-counter 7`, and the image is accepted. A file that loses its last line, `flash 96`, likewise accepts an image of 99 bytes. Requiring a final line ending would catch the first, but the second would need a closing line, such as `end`.
