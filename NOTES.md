@@ -17,6 +17,8 @@
 11. Outside comments, no word of a device file is ever silently skipped.
 12. With both `--device` and `--min-counter N`, an image whose counter is below N is never accepted.
 13. With just one of those two, the verdict and the table go by that one's minimum alone.
+14. No message shows my key, wherever I typed it and whatever folder I'm in.
+15. The program can read only the three files that I name. That outranks rule 6, so a name that can't be checked against this limit gets no verdict.
 
 ## Other rules
 - The refusal of an unsound image gives the first fault that's found, in this order: the manifest's size, its magic, its tag, its counter, the sections from first to last, and the digest. A section that's both cut short and a repeat is refused for being cut.
@@ -28,6 +30,7 @@
 - In a device file, only LF or CRLF ends a line or a comment, and only spaces and tabs separate words. So a byte order mark, or a lone CR outside a comment, makes its line bad. A comment may hold any bytes, and may start in the middle of a word.
 - A device file's words, `0x`, `K` and `M` must be in the case shown, but hex digits may be in either. A hex number takes no `K` or `M`, and a leading zero doesn't mean octal.
 - No message shows the key, any part of a bad key file or a bad device file, or the tag that would have matched. A key may be typed in the wrong place, so no message repeats a file's name or an unknown option either. It says which file, or which argument by its number.
+- If standard error can't be opened for the program's own messages, as when no descriptor is free, it exits with 2 and reads no file.
 - `--key` has no default, and at least one of `--device` and `--min-counter` must be given. Giving any of them twice is an error.
 - `--help` and `-h` exit with 0 only when given alone. With any other argument they're an error, so that a script can't take help for acceptance.
 - A dump that has extra bytes after the image, such as erased flash, is refused, since the digest covers the padding too.

@@ -15,6 +15,15 @@ Before you rely on the tag, know that:
 - The hashes' code is unreviewed. No cryptographer has read the library's SipHash or its SHA-256.
 - Whoever can check an image can sign one, since both take the same key.
 
+## Names that can't be read
+
+The program is allowed to read only the three files that you name, and Stet's runtime enforces that by working out where each name leads. Where it can't, the program exits with 2 and says "access is denied", whether or not the file is there. That happens for:
+- Any relative name, if the working folder's path is over 4,096 bytes. Give a shorter absolute name, or use a pipe.
+- A name under `/proc` or `/dev/fd` that leads to such a folder, or to a file in one.
+- A name that goes through `/proc/thread-self/fd`. Use `/dev/stdin` or `/dev/fd/N`.
+
+The runtime would also log the name, which may be a key that was typed in the wrong place. So the program sends the runtime's own lines to `/dev/null`. On a system with no `/dev/null`, such as a bare chroot, they still show.
+
 ## Try it
 
 `stet build` writes the program to tmp/main. demo/make_image.py writes a signed image, here with the counter 7.
@@ -119,7 +128,7 @@ Of the command:
 - The table's heading has the image's counter, and N if it's given, or else the device file's minimum. Its rows have the kind, offsets and size of each section, in order, and it calls just the other kinds absent. With a device file, `free` is each section's `max` less its size, and the flash line has the image's size and the flash's.
 - It exits with 1 only if the image isn't sound or doesn't fit. If it isn't sound, the reason is the file's first fault, even when an early look at the manifest turns the file away. This supposes that the file doesn't change while it's read.
 - Only a sound image is refused for not fitting. That refusal has a line for each of its misfits and no others, in NOTES.md's order.
-- Once its command line has been read, it accepts any sound image that fits, unless a read or a write fails, the key file holds no key or the device file is bad. Those exit with 2.
+- Once its command line has been read, it accepts any sound image that fits, unless standard error can't be opened, a read or a write fails or is denied, the key file holds no key or the device file is bad. Those exit with 2.
 - It reads the key, then any device file, and then the image.
 - It loads the whole image only after the manifest's tag has matched. That a low counter also stops it that early is only tested.
 - It can't crash, short of running out of memory. Printing the help or a command line's error is left out of this.
@@ -135,6 +144,7 @@ That the four markers compile into a searcher is checked on every run that searc
 
 ## What's only tested
 
+- That the runtime's own lines, which can hold a file's name, never reach standard error, by 20 kinds of name and from ordinary, deep and removed folders.
 - Reading the options, and that a message about them doesn't crash or repeat a key that was typed among them.
 - Which rule a device file's bad line is said to break, and that a file of 64 KiB is read and a longer one isn't.
 - The wording of each message, and the numbers as it shows them.

@@ -10,6 +10,7 @@ import ./key_file { BadKey }
 import ./manifest { Minimum, Untrusted }
 import ./report
 import ./sections { Section }
+import ./standard_error { Messages }
 
 const exit_refused: u8 = 1
 const exit_trouble: u8 = 2
@@ -57,14 +58,18 @@ fn Failure.lines(self) -> List<Text> {
   }
 }
 
-// Two functions write every message. Neither can read a file, and each is given only a failure.
-claim never uses Log except [report_failure, report_usage]
+// These functions write every message. None can read a file, and each is given only a failure.
+claim never uses Log except [report_failure, report_no_stream, report_usage]
+claim never uses programs except [report_failure, standard_error.take_over]
 claim never uses files except [key_file.load, device_file.load, image_file.load]
 claim never uses key_file.load except [run]
 claim never uses device_file.load except [run]
 claim never uses image_file.load except [run]
-claim before report_failure(failure) { run failed failure }
+claim before report_failure(_, failure) { run failed failure }
 claim before report_usage(e) { cli.read<Options> failed e }
+
+// No file is opened while the runtime could still repeat its name.
+claim before run(_) { standard_error.take_over returned _ }
 
 fn run(options: Options) fails Failure {
   claim if succeeds { has_accepted(options) }
@@ -117,22 +122,25 @@ fn load_target(options: Options) -> Target fails BadDevice {
   Target { minimum: Minimum(options.min_counter else panic("one of the two options is given")) }
 }
 
-fn report_failure(failure: Failure) -> u8 {
-  claim io.report called  // No failure is silent.
+fn report_failure(messages: Messages, failure: Failure) -> u8 {
+  claim Messages.write called  // No failure is silent.
 
   // Each of the failure's lines is written once, in order.
-  claim io.report.calls.size == failure.lines().size
-  claim before io.report(_, message) {
-    io.report.calls.size < failure.lines().size
-      and message == message_of(failure.lines()[io.report.calls.size])
+  claim Messages.write.calls.size == failure.lines().size
+  claim before Messages.write(_, message) {
+    Messages.write.calls.size < failure.lines().size
+      and message == message_of(failure.lines()[Messages.write.calls.size])
   }
 
-  exit_code = if failure is :refused(_) | :does_not_fit(_) { exit_refused } else { exit_trouble }
-  for line in failure.lines() { _ = io.report(exit_code, message_of(line)) }
-  exit_code
+  for line in failure.lines() { messages.write(message_of(line)) }
+  if failure is :refused(_) | :does_not_fit(_) { exit_refused } else { exit_trouble }
 }
 
-fn message_of(line: Str) -> LogLine { "bootscan: {system.unquoted_line(line)}" }
+fn report_no_stream(reason: FsError) -> u8 {
+  io.report(exit_trouble, "bootscan: can't open standard error: {reason}")
+}
+
+fn message_of(line: Str) -> Text { "bootscan: {line}" }
 
 fn report_usage(e: cli.Error) -> u8 {
   match e.reason {
@@ -166,7 +174,7 @@ fn main() -> u8 {
   claim never panics except [sections.marker_searcher, report_usage]
 
   // A valid command line is always run, and the exit code and the message tell how that ended.
-  claim cli.read<Options> failed _ or run called
+  claim cli.read<Options> failed _ or standard_error.take_over failed _ or run called
   claim before run(given) {
     any cli.read<Options> returned options { options == given }
   }
@@ -176,7 +184,7 @@ fn main() -> u8 {
     result == if failure is :refused(_) | :does_not_fit(_) { 1 } else { 2 }
   }
 
-  claim after run failed failure { report_failure(failure) called }
+  claim after run failed failure { report_failure(_, failure) called }
 
   claim never uses Stdout except [run, cli.read, cli.report]
 
@@ -184,7 +192,8 @@ fn main() -> u8 {
     return report_usage(e)
   }
 
-  run(options) catch failure { return report_failure(failure) }
+  messages = standard_error.take_over() catch reason { return report_no_stream(reason) }
+  run(options) catch failure { return report_failure(messages, failure) }
   0
 }
 

@@ -158,7 +158,7 @@ test "a read or a write that fails isn't a verdict on the image" with scenarios 
 
     simulate(only: [:error], () => {
       outcome = run_command("boot.img --key key --min-counter 7")
-      steps = ["read the key file", "read the image", "write the table"]
+      steps = ["open standard error", "read the key file", "read the image", "write the table"]
       expect outcome == accepted
         or steps.any(step => outcome == trouble("can't {step}: the system reported an error"))
     })
@@ -460,11 +460,9 @@ test "a device file that fails to be read is never taken for a shorter one" with
     write_file("boot.img", board_image())
     simulate(only: [:error], () => {
       outcome = run_command("boot.img --key key --device board")
-      files = ["key file", "device file", "image"]
+      steps = ["open standard error", "read the key file", "read the device file", "read the image"]
       expect outcome == refused("the image's size is 152, which is 1 over the flash's 151")
-        or files.any(
-          file => outcome == trouble("can't read the {file}: the system reported an error")
-        )
+        or steps.any(step => outcome == trouble("can't {step}: the system reported an error"))
     })
   })
 }

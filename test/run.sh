@@ -27,6 +27,10 @@ expect_scan small.img 0 "$small_table"
 make_image 6 loader=loader > old.img
 expect_scan old.img 1 "bootscan: refused: the anti-rollback counter is 6, below the device's minimum of 7"
 
+# The exit code gives the verdict even if no message can be written.
+"$PROGRAM" small.img --key key --min-counter 7 > /dev/null 2>&-
+"$PROGRAM" old.img --key key --min-counter 7 2> /dev/full && exit 1 || [ $? = 1 ]
+
 # A script that passes on the wrong thing gets neither exit code 0 nor its key in the log.
 expect_scan -h 2 "bootscan: --help can't be given with other arguments (see --help)"
 (key_file=$(cat key); expect_scan small.img 2 "bootscan: can't read the key file: no such file or folder")
