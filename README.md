@@ -104,7 +104,7 @@ Numbers are unsigned and little-endian. An image starts with its manifest:
 
 The body has one to four sections, in any order, with each kind at most once. A section is an 8-byte marker (`<LOADER>`, `<KERNEL>`, `<CONFIG>` or `<RECOVR>`), a 4-byte length, and that many bytes of payload, which may be none. Padding may come before, between and after sections. It needs no alignment, and can be any bytes that hold no marker.
 
-Once its manifest has passed, an image is held in memory whole. One of 64 MiB takes 0.1 to 0.3 seconds, and one with the largest payload, 4 GiB, takes about 8. If it doesn't fit in memory, there's no verdict: the program exits with 102, or the system kills it.
+Once its manifest has passed, an image is held in memory whole. One of 64 MiB takes 0.1 to 0.3 seconds, and one with the largest payload, 4 GiB, takes about 8. If it doesn't fit in memory, there's no verdict: the program exits with 102 and no message, or the system kills it.
 
 ## What's proved
 
