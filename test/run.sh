@@ -53,6 +53,12 @@ expect_scan -h 2 "bootscan: --help can't be given with other arguments (see --he
 { head -c 20 small.img; sleep 0.2; tail -c +21 small.img; } | expect_scan /dev/stdin 0 "$small_table"
 cat key | (key_file=/dev/stdin; expect_scan small.img 0 "$small_table")
 
+# The runtime can't tell where this name for standard input leads.
+expect_scan /proc/thread-self/fd/0 0 "$small_table" < small.img
+cat small.img | expect_scan /proc/thread-self/fd/0 0 "$small_table"
+expect_scan /proc/thread-self/fd/0 1 \
+  "bootscan: refused: the anti-rollback counter is 6, below the device's minimum of 7" < old.img
+
 # A pipe whose writer stopped early isn't taken for a whole image.
 head -c 80 small.img | expect_scan /dev/stdin 1 \
   "bootscan: refused: the bytes after the manifest don't match the digest that it was signed with"
