@@ -20,7 +20,7 @@ Before you rely on the tag, know that:
 The program is allowed to read only the three files that you name, and Stet's runtime enforces that by working out where each name leads. Where it can't, the program exits with 2 and says "access is denied", whether or not the file is there. That happens for:
 - Any relative name, if the working folder's path is over 4,096 bytes. Give a shorter absolute name, or use a pipe.
 - A name under `/proc` or `/dev/fd` that leads to such a folder, or to a file in one.
-- A name that goes through `/proc/thread-self/fd`. Use `/dev/stdin` or `/dev/fd/N`.
+- A name that goes through `/proc/thread-self/fd`. Use `/dev/stdin` or `/dev/fd/N`. The one exception is an image named `/proc/thread-self/fd/0`, which is read as standard input, from wherever that has got to.
 
 The runtime would also log the name, which may be a key that was typed in the wrong place. So the program sends the runtime's own lines to `/dev/null`. On a system with no `/dev/null`, such as a bare chroot, they still show.
 
@@ -149,5 +149,6 @@ That the four markers compile into a searcher is checked on every run that searc
 - Which rule a device file's bad line is said to break, and that a file of 64 KiB is read and a longer one isn't.
 - The wording of each message, and the numbers as it shows them.
 - That the library lays the table's rows out as lines and columns, and the spelling of the markers and of the kinds' names.
+- Which name is taken for standard input.
 - Reading from files and pipes, with reads and writes that fail, and that an early refusal leaves the rest of a pipe unread.
 - That the built program agrees with demo/make_image.py, which shares no code with it, on images of up to 256 MiB.

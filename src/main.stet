@@ -62,6 +62,7 @@ fn Failure.lines(self) -> List<Text> {
 claim never uses Log except [report_failure, report_no_stream, report_usage]
 claim never uses programs except [report_failure, standard_error.take_over]
 claim never uses files except [key_file.load, device_file.load, image_file.load]
+claim never uses Stdin except [image_file.load]
 claim never uses key_file.load except [run]
 claim never uses device_file.load except [run]
 claim never uses image_file.load except [run]
@@ -295,6 +296,6 @@ spec fn is_target(target: Target, options: Options) -> Bool {
 
 // Whether every read of the file has agreed with these bytes, as it does unless the file changes.
 spec fn is_in_file(image: [u8], path: Path) -> Bool {
-  io.holds(path.display(), image)
+  image_file.holds(path, image)
     and every image_file.load(file, _, _) returned bytes { file != path or bytes == image }
 }

@@ -135,6 +135,16 @@ test "an unsound body is refused with its reason, and no table" with scenarios {
   })
 }
 
+test "standard input is read as the image only if it's named" with scenarios {
+  with_tool(() => {
+    accepted = scan(sample_image())
+    options = "--key key --min-counter 7"
+    expect run_command("/proc/thread-self/fd/0 {options}", input: sample_image()) == accepted
+    expect run_command("/proc/thread-self/fd/00 {options}", input: sample_image())
+      == trouble("can't read the image: no such file or folder")
+  })
+}
+
 test "a missing file or a bad key isn't a verdict on the image" with scenarios {
   with_tool(() => {
     expect run_command("x --key key --min-counter 0")
