@@ -369,6 +369,39 @@ test "a bad device file is reported after the key is read, and before the image 
   })
 }
 
+fn bad_ending(line_number: Int) -> CommandResult {
+  trouble("line {line_number} of the device file is bad: only LF or CRLF may end a line")
+}
+
+test "a comment can't hide what an editor shows as the next line" with scenarios {
+  with_tool(() => {
+    start = "min-counter 7\nloader required\nkernel required\nconfig optional\n"
+    expect scan_for("{start}# limit\rflash 96\n", board_image()) == bad_ending(5)
+    expect scan_for("{start}\n# the end\r", board_image()) == bad_ending(6)
+
+    board = "min-counter 7\r\nloader required # limit\u{2028}flash 96\r\nkernel required\r\nconfig maybe\r\n"
+    expect scan_for(board, board_image()) == bad_ending(2)
+  })
+}
+
+test "a comment may hold other characters that aren't ASCII, and end in CRLF" with scenarios {
+  board = "# Board C — révision 2…\r\nloader required # fine\r\nkernel required # fine\r\n"
+    + "config optional # fine\r\nflash 152\nmin-counter 7"
+  table_text = """
+    accepted: tag matches, counter 7, device minimum 7
+    section   marker at  payload at  size  free
+    loader   0x00000034  0x00000040    16     -
+    kernel   0x00000054  0x00000060    40     -
+    config   0x00000088  0x00000094     0     -
+    absent: recovery
+    flash: 152 of 152 bytes used
+
+    """
+  with_tool(() => {
+    expect scan_for(board, board_image()) == CommandResult { stdout: table_text }
+  })
+}
+
 test "a device file may have 64 KiB, and no more" with scenarios {
   largest = "\nmin-counter 8".pad_start(65_536, '#')
   with_tool(() => {
