@@ -44,6 +44,11 @@ pub fn load(path: Path) -> Device fails BadDevice {
     any io.read(_, _) returned contents { describes(contents.line_list(), result) }
   }
 
+  // An editor may break a line where this doesn't, and show a limit that was never read.
+  claim if succeeds {
+    any io.read(_, _) returned contents { not has_other_break(contents) }
+  }
+
   claim if fails reason {
     match reason {
       :unreadable(cause) => any io.read(_, _) failed e { e.reason == cause }
@@ -269,6 +274,18 @@ spec fn is_first_fault(lines: [[u8]], reason: BadDevice) -> Bool {
 
 spec fn are_good(lines: [[u8]], count: Int) -> Bool {
   count <= lines.size and every index in 0..count { is_good(lines, index) }
+}
+
+// Whether the bytes hold a CR that no LF follows, or U+2028 or U+2029.
+spec fn has_other_break(text: [u8]) -> Bool {
+  any at in 0..text.size { is_other_break(text, at) }
+}
+
+spec fn is_other_break(text: [u8], at: Int) -> Bool {
+  (text.get(at) == '\r' and text.get(at + 1) != '\n')
+    or (text.get(at) == 0xe2
+      and text.get(at + 1) == 0x80
+      and (text.get(at + 2) == 0xa8 or text.get(at + 2) == 0xa9))
 }
 
 // Whether the line has no words, or else spells an entry and starts unlike every earlier line.

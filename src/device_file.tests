@@ -108,6 +108,17 @@ test "the first bad line is the one that's named, counting blank lines and comme
   expect parse_text("bad\nflash 1\nflash 1") fails :bad_line(1, :unknown_start)
 }
 
+test "a lone CR, U+2028 or U+2029 makes its line bad, wherever it is" {
+  text = "# a\r\n\nmin-counter 7 # b\n\tflash 0x60\r\nkernel required max 4K#c\n# d"
+  other_break = each("\r", "\u{2028}", "\u{2029}")
+  for at in 0..=text.size {
+    (before, after) = (text[..at], text[at..])
+    if other_break == "\r" and after.starts_with("\n") and not before.ends_with("\r") { continue }
+    expect parse_text("{before}{other_break}{after}") fails :bad_line(number, _)
+      and number == before.count("\n") + 1
+  }
+}
+
 test "a comment may hold any bytes" (comment: List<u8>) {
   text = concat(["min-counter 7 #", comment.filter(byte => byte != '\n'), "\nflash 9"])
   expect parse_text(text) == Device { min_counter: 7, flash: 9, slots: [none; 4] }
