@@ -19,6 +19,7 @@
 13. With just one of those two, the verdict and the table go by that one's minimum alone.
 14. No message shows my key, wherever I typed it and whatever folder I'm in.
 15. The program can read only the three files that I name. That outranks rule 6, so a name that can't be checked against this limit gets no verdict.
+16. A device file with a lone CR, U+2028 or U+2029 anywhere in it is never used.
 
 ## Other rules
 - The refusal of an unsound image gives the first fault that's found, in this order: the manifest's size, its magic, its tag, its counter, the sections from first to last, and the digest. A section that's both cut short and a repeat is refused for being cut.
@@ -27,7 +28,8 @@
 - Only a device file makes a section required.
 - The key file is read first, then the device file, and then the image. The first that's bad ends the run.
 - A device file's message gives its first bad line, and of two lines that start with the same word, that's the second. A missing `min-counter` is reported only if no line is bad. A file that's over 64 KiB is turned down for its size alone, with no line.
-- In a device file, only LF or CRLF ends a line or a comment, and only spaces and tabs separate words. So a byte order mark, or a lone CR outside a comment, makes its line bad. A comment may hold any bytes, and may start in the middle of a word.
+- In a device file, only LF or CRLF ends a line or a comment, and only spaces and tabs separate words. So a byte order mark makes its line bad. A comment may start in the middle of a word.
+- If a comment holds a lone CR, U+2028 or U+2029, that's the reason that its line gets, whatever else is wrong with it. Outside a comment, one is part of a word, and the reason is about the words.
 - A device file's words, `0x`, `K` and `M` must be in the case shown, but hex digits may be in either. A hex number takes no `K` or `M`, and a leading zero doesn't mean octal.
 - No message shows the key, any part of a bad key file or a bad device file, or the tag that would have matched. A key may be typed in the wrong place, so no message repeats a file's name or an unknown option either. It says which file, or which argument by its number.
 - If standard error can't be opened for the program's own messages, as when no descriptor is free, it exits with 2 and reads no file.

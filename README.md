@@ -57,6 +57,8 @@ With `--min-counter` alone, a signed image passes even if it has no loader, or a
 
 Spaces or tabs separate words, `#` starts a comment, and blank lines and CRLF are fine. Lines come in any order, and no two may start with the same word.
 
+Only LF or CRLF may end a line, and the last line needs neither. An editor may also break a line at a CR that no LF follows, or at U+2028 or U+2029, so a line that holds one of those is bad, even in a comment. A comment may hold any other bytes.
+
 - `min-counter N` must be there. It's the minimum that the board's units leave the factory with, and no image below it is accepted.
 - `flash N` limits the whole image's size, with its manifest and padding.
 - A kind's line says `required` (present and not empty) or `optional`. Limits may follow, in any order and each at most once, and they apply whenever the section is present:
@@ -119,6 +121,7 @@ Of the check, for any bytes, key and minimum:
 
 Of a device file, for any bytes:
 - It's used only if every line follows the rules above, and the device then has just what the lines say. Outside comments, every word counts, and only spaces, tabs and line endings are dropped.
+- It's never used if it has a CR that no LF follows, U+2028 or U+2029, anywhere in it.
 - It's turned down only if it's unreadable, is too large, has a bad line or has no `min-counter`. Of several bad lines, the first is named.
 - An image meets that device's minimum and fits it exactly when it meets every line of the file, and has no section without a line.
 

@@ -14,6 +14,7 @@ const max_file_size = 64 * 1024
 pub type BadDevice = unreadable(FsError) | too_large | bad_line(number: Int, Problem) | no_counter
 
 pub table Problem  | message: Str {
+  bad_ending       | "only LF or CRLF may end a line"
   unknown_start    | "it has to start with min-counter, flash or a kind of section"
   repeated_start   | "it starts with the same word as an earlier one"
   not_one_number   | "its first word takes one number and nothing else"
@@ -61,6 +62,7 @@ pub fn load(path: Path) -> Device fails BadDevice {
     fail if e.reason is :too_large { :too_large } else { :unreadable(e.reason) }
   }
 
+  proof lines_keep_other_breaks(contents)
   parse(contents.lines())
 }
 
@@ -79,6 +81,10 @@ fn parse(lines: [[u8]]) -> Device fails BadDevice {
     invariant are_good(lines, index)
     invariant draft.is_from(lines, index)
 
+    // Before a comment, such a break is part of a word, which makes that word bad.
+    if has_break_in_comment(line) { fail :bad_line(index + 1, :bad_ending) }
+
+    proof words_hold_no_break(line)
     words = words_of(line)
     if words.is_empty() { continue }
     draft.add(parse_entry(words)) catch problem { fail :bad_line(index + 1, problem) }
@@ -108,6 +114,13 @@ fn Draft.add(edit self, entry: Entry) fails Problem {
     :slot(kind, slot) if @slots[Int(kind)] is none => @slots[Int(kind)] = slot
     else => fail :repeated_start
   }
+}
+
+fn has_break_in_comment(line: [u8]) -> Bool {
+  claim result == (line.cut('#').1 is some(comment) and not is_one_line(comment))
+
+  (_, some(comment)) = line.cut('#') else return false
+  comment.has('\r') or comment.contains("\u{2028}") or comment.contains("\u{2029}")
 }
 
 // The library's `words` would also split at a form feed or a lone CR.
@@ -209,6 +222,57 @@ pub proof fn words_keep_every_byte(line: [u8]) {
   }
 }
 
+// If a line's words are good, any break in it is in its comment.
+proof fn words_hold_no_break(line: [u8]) {
+  claim if words_in(line).size == 0 or any entry: Entry { spells(words_in(line), entry) } {
+    is_one_line(line) == if line.cut('#').1 is some(comment) { is_one_line(comment) }
+  }
+
+  (start, words) = (line.cut('#').0, words_in(line))
+  cut_is(line, '#')
+  words_keep_every_byte(start)
+  prove words_in(start) == words
+  if words.size == 0 or any entry: Entry { spells(words, entry) } {
+    prove every entry: Entry {
+      if spells(words, entry) {
+        every word in words { is_printable(word) }
+      }
+    } by {
+      entry_is_printable(words, entry)
+    }
+
+    prove is_printable(words.flat_map(word => word))
+    prove every byte in start { byte == '\t' or ' ' <= byte <= '~' }
+  }
+}
+
+proof fn entry_is_printable(words: [[u8]], entry: Entry) {
+  claim if spells(words, entry) {
+    every word in words { is_printable(word) }
+  }
+
+  if spells(words, entry) and entry is :slot(_, slot) {
+    prove every at in 2..words.size {
+      spells_limit(words[2 * (at / 2)], words[2 * (at / 2) + 1], slot) and is_printable(words[at])
+    }
+  }
+}
+
+spec fn is_printable(word: [u8]) -> Bool {
+  every byte in word { ' ' <= byte <= '~' }
+}
+
+// Splitting a file into lines takes out no break but LF and CRLF.
+proof fn lines_keep_other_breaks(text: [u8]) {
+  decreases text.size
+  claim if has_other_break(text) {
+    any line in text.line_list() { not is_one_line(line) }
+  }
+
+  end = text.find_or_end('\n')
+  if end < text.size { lines_keep_other_breaks(text[end + 1..]) }
+}
+
 // An image passes the device's minimum and fits it exactly when it meets every line of the file.
 pub proof fn fitting_meets_every_line(
   lines: [[u8]],
@@ -278,23 +342,31 @@ spec fn are_good(lines: [[u8]], count: Int) -> Bool {
 
 // Whether the bytes hold a CR that no LF follows, or U+2028 or U+2029.
 spec fn has_other_break(text: [u8]) -> Bool {
-  any at in 0..text.size { is_other_break(text, at) }
+  any at in 0..text.size {
+    (text[at] == '\r' and text.get(at + 1) != '\n') or is_separator_at(text, at)
+  }
 }
 
-spec fn is_other_break(text: [u8], at: Int) -> Bool {
-  (text.get(at) == '\r' and text.get(at + 1) != '\n')
-    or (text.get(at) == 0xe2
-      and text.get(at + 1) == 0x80
-      and (text.get(at + 2) == 0xa8 or text.get(at + 2) == 0xa9))
+// Whether no editor would break this line, which has lost its own ending.
+spec fn is_one_line(line: [u8]) -> Bool {
+  every at in 0..line.size { line[at] != '\r' and not is_separator_at(line, at) }
 }
 
-// Whether the line has no words, or else spells an entry and starts unlike every earlier line.
+spec fn is_separator_at(text: [u8], at: Int) -> Bool {
+  text.get(at) == 0xe2
+    and text.get(at + 1) == 0x80
+    and (text.get(at + 2) == 0xa8 or text.get(at + 2) == 0xa9)
+}
+
+// Whether the line holds no break, and either has no words, or else spells an entry and starts
+// unlike every earlier line.
 spec fn is_good(lines: [[u8]], index: Int) -> Bool {
   words = words_in(lines[index])
-  words.size == 0
-    or ((any entry: Entry { spells(words, entry) }) and every earlier in 0..index {
-      words_in(lines[earlier]).size == 0 or words_in(lines[earlier])[0] != words[0]
-    })
+  is_one_line(lines[index])
+    and (words.size == 0
+      or ((any entry: Entry { spells(words, entry) }) and every earlier in 0..index {
+        words_in(lines[earlier]).size == 0 or words_in(lines[earlier])[0] != words[0]
+      }))
 }
 
 // Whether one of the first `count` lines spells the entry.

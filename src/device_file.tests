@@ -80,6 +80,9 @@ test problem_with {
   "flash 64 M"                               => :not_one_number
   "min-counter 7 8"                          => :not_one_number
   "flash 1\rkernel required"                 => :not_one_number
+  "flash 1 # a\r\r"                          => :bad_ending
+  "flash big # a\u{2029}"                    => :bad_ending
+  "# \u{85}\u{b}\u{c}\u{2027}\u{202a}\r"     => none
   "flash big"                                => :bad_number
   "flash 1\u{c}"                             => :bad_number
   "kernel"                                   => :missing_presence
@@ -119,9 +122,28 @@ test "a lone CR, U+2028 or U+2029 makes its line bad, wherever it is" {
   }
 }
 
-test "a comment may hold any bytes" (comment: List<u8>) {
-  text = concat(["min-counter 7 #", comment.filter(byte => byte != '\n'), "\nflash 9"])
-  expect parse_text(text) == Device { min_counter: 7, flash: 9, slots: [none; 4] }
+// These are the bytes of U+2028 and U+2029, so that near misses are drawn too.
+type CommentByte = cr | e2 | x80 | a8 | a9 | other(u8)
+
+test "a comment may hold any bytes but a line break" (drawn: List<CommentByte>) {
+  comment: List<u8> = drawn
+    .map(byte => match byte {
+      :cr => '\r'
+      :e2 => 0xe2
+      :x80 => 0x80
+      :a8 => 0xa8
+      :a9 => 0xa9
+      :other(value) => value
+    })
+    .filter(byte => byte != '\n')
+
+  text = concat(["min-counter 7 #", comment, "\nflash 9"])
+  shown = text.utf8_lossy().replace("\r\n", "\n")
+  if shown.chars.any(char => char is '\r' | '\u{2028}' | '\u{2029}') {
+    expect parse_text(text) fails :bad_line(1, :bad_ending)
+  } else {
+    expect parse_text(text) == Device { min_counter: 7, flash: 9, slots: [none; 4] }
+  }
 }
 
 // Writes a number in any of the forms that can spell it.
