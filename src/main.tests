@@ -561,6 +561,25 @@ test "a unit's minimum can't let in a counter that's below the device file's" wi
   })
 }
 
+test "with both options, the higher minimum is in the refusal and in the heading" with scenarios {
+  slots = "loader required\nkernel required\nconfig optional\n"
+  table_text = """
+    accepted: tag matches, counter 7, device minimum 6
+    section   marker at  payload at  size  free
+    loader   0x00000034  0x00000040    16     -
+    kernel   0x00000054  0x00000060    40     -
+    config   0x00000088  0x00000094     0     -
+    absent: recovery
+
+    """
+  with_tool(() => {
+    expect scan_for_unit("min-counter 10\n{slots}", 8, board_image()) == rolled_back(7, 10)
+    expect scan_for_unit("min-counter 8\n{slots}", 10, board_image()) == rolled_back(7, 10)
+    expect scan_for_unit("min-counter 6\n{slots}", 5, board_image())
+      == CommandResult { stdout: table_text }
+  })
+}
+
 test "a unit's minimum is checked after the tag, and before the sections and the fit"
     with scenarios {
   board = "min-counter 0\nflash 128\nloader required\nkernel required max 32\n"
