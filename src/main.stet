@@ -84,6 +84,10 @@ fn run(options: Options) fails Failure {
     }
   }
 
+  // Whoever rebuilds an image with the minimum that they were shown gets past the counter's check.
+  claim before report.render(_, _, target) { is_lowest_counter(target.minimum.unit, options) }
+  claim if fails :refused(:untrusted(:rolled_back(_, shown))) { is_lowest_counter(shown, options) }
+
   // Nothing is printed until the image that was read has passed, with the user's key and minimum.
   claim never uses Stdout except [io.write_stdout]
   claim before io.write_stdout(text) { is_table_for(text, options) }
@@ -291,6 +295,15 @@ spec fn is_target(target: Target, options: Options) -> Bool {
     none => target.device is none
       and target.minimum.factory is none
       and options.min_counter == target.minimum.unit
+  }
+}
+
+// Whether this counter and all above it, but none below, reach each minimum that was given.
+spec fn is_lowest_counter(lowest: u32, options: Options) -> Bool {
+  every counter: u32 {
+    (counter >= lowest)
+      == ((if options.min_counter is some(given) { counter >= given })
+        and every device_file.load(_) returned board { counter >= board.min_counter })
   }
 }
 

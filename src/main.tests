@@ -580,6 +580,31 @@ test "with both options, the higher minimum is in the refusal and in the heading
   })
 }
 
+test "the minimum that's shown is the lowest counter that passes" (
+  counter: u32,
+  unit: u32,
+  factory: u32,
+) with scenarios {
+  options = each("--min-counter {unit}", "--device board", "--device board --min-counter {unit}")
+  with_tool(() => {
+    write_file("board", "min-counter {factory}\nkernel optional\n")
+    outcome = scan_counter(counter, options)
+
+    // It's the last word of both the heading and the refusal.
+    line = (outcome.stdout + outcome.stderr).lines()[0]
+    shown = u32(line.words().last()?.to_int() else panic("no minimum was shown"))
+    expect scan_counter(shown, options).exit_code == 0
+    if shown > 0 {
+      expect scan_counter(shown - 1, options) == rolled_back(shown - 1, shown)
+    }
+  })
+}
+
+fn scan_counter(counter: u32, options: Str) -> CommandResult {
+  write_file("other.img", signed_image(counter, section("<KERNEL>", "")))
+  run_command("other.img --key key {options}")
+}
+
 test "a unit's minimum is checked after the tag, and before the sections and the fit"
     with scenarios {
   board = "min-counter 0\nflash 128\nloader required\nkernel required max 32\n"
