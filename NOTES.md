@@ -1,7 +1,7 @@
 # Notes
 
 ## Open questions
-- Should `--min-counter N` be able to go below the device file's `min-counter`? The ticket says that N is the minimum that the counter is compared with, but rule 9 says that an accepted image meets every line of the file, and the ticket doesn't lift that. So for now N can only raise the minimum: with `min-counter 8` and N = 5, an image whose counter is 7 is refused as "below the device's minimum of 8". Updates only move a unit's minimum on, so such an N suggests a misread unit or the wrong file. If you want that image accepted, rule 9 needs an exception.
+None.
 
 ## Rules that must always hold
 1. An image is never accepted unless its tag matches the exact bytes of its manifest, under my key.
@@ -20,10 +20,11 @@
 14. No message shows my key, wherever I typed it and whatever folder I'm in.
 15. The program can read only the three files that I name. That outranks rule 6, so a name that can't be checked against this limit gets no verdict.
 16. A device file with a lone CR, U+2028 or U+2029 anywhere in it is never used.
+17. The minimum that I'm shown is the lowest counter that would pass.
 
 ## Other rules
 - The refusal of an unsound image gives the first fault that's found, in this order: the manifest's size, its magic, its tag, its counter, the sections from first to last, and the digest. A section that's both cut short and a repeat is refused for being cut.
-- With both options, the counter is compared with N and then with the device file's `min-counter`, and a refusal gives the first that it's below. Either makes the image unsound. The table's heading shows N, even if the file's minimum is higher.
+- With both options, a counter that's below either minimum makes the image unsound, so it isn't a misfit.
 - Only a sound image is compared with the device. Its misfits go by kind (loader, kernel, config, recovery), with the flash last. Within a kind, the order is: no place, absent, empty, over `max`, not at `at`, and not a multiple of `align`.
 - Only a device file makes a section required.
 - The key file is read first, then the device file, and then the image. The first that's bad ends the run.

@@ -86,12 +86,12 @@ A sound image that doesn't fit is refused, with a line for every misfit. One tha
 
 ## A unit's own minimum
 
-Updates in the field move a unit's minimum on. To check an image for one unit, give its minimum as `--min-counter N` beside the board's device file, in either order. N is then the minimum in the table's heading, and an image that's below it is refused. The file is read and checked just as before.
+Updates in the field move a unit's minimum on. To check an image for one unit, give its minimum as `--min-counter N` beside the board's device file, in either order. The minimum is then the higher of N and the file's `min-counter`, in the table's heading and in a refusal. The file's other lines still apply.
 
     $ tmp/main tmp/boot.img --key tmp/key --device tmp/board --min-counter 8
     bootscan: refused: the anti-rollback counter is 7, below the device's minimum of 8
 
-N can't lower the file's `min-counter`. An image that reaches N but not the file's minimum is refused too, and that refusal gives the file's number.
+So N never lowers the file's minimum, and a lower N is no error.
 
 ## The layout
 
@@ -127,8 +127,9 @@ Of a device file, for any bytes:
 
 Of the command:
 - Help aside, it exits with 0 only if the bytes that it read from the named image passed the check, with the given key and minimum, and fit any given device. Only then does it print the table, and it prints nothing else on standard output.
-- With both `--device` and `--min-counter N`, it never accepts an image whose counter is below N, or below the file's minimum. The reason for that refusal has N if the counter is below N, and otherwise the file's minimum. With one of the two options, only that one's minimum counts.
-- The table's heading has the image's counter, and N if it's given, or else the device file's minimum. Its rows have the kind, offsets and size of each section, in order, and it calls just the other kinds absent. With a device file, `free` is each section's `max` less its size, and the flash line has the image's size and the flash's.
+- With both `--device` and `--min-counter N`, it never accepts an image whose counter is below N, or below the file's minimum. With one of the two options, only that one's minimum counts.
+- The minimum in the heading, or in a refusal's reason, is the lowest counter that would pass.
+- The table's heading has the image's counter and that minimum. Its rows have the kind, offsets and size of each section, in order, and it calls just the other kinds absent. With a device file, `free` is each section's `max` less its size, and the flash line has the image's size and the flash's.
 - It exits with 1 only if the image isn't sound or doesn't fit. If it isn't sound, the reason is the file's first fault, even when an early look at the manifest turns the file away. This supposes that the file doesn't change while it's read.
 - Only a sound image is refused for not fitting. That refusal has a line for each of its misfits and no others, in NOTES.md's order.
 - Once its command line has been read, it accepts any sound image that fits, unless standard error can't be opened, a read or a write fails or is denied, the key file holds no key or the device file is bad. Those exit with 2.

@@ -1,6 +1,6 @@
 // Decides whether to accept a boot image, which is a manifest and then a body of sections.
 import sha256
-import ./manifest { Minimum, SigningKey, Untrusted }
+import ./manifest { SigningKey, Untrusted }
 import ./sections { Malformed, Section }
 
 pub data Accepted { counter: u32, sections: List<Section> }
@@ -17,7 +17,7 @@ pub Refusal is Shown {
   }
 }
 
-pub fn inspect(image: [u8], key: SigningKey, minimum: Minimum) -> Accepted fails Refusal {
+pub fn inspect(image: [u8], key: SigningKey, minimum: u32) -> Accepted fails Refusal {
   claim if succeeds {
     is_authentic(image, key, minimum)
       and result.counter == image.load_le32(8)
@@ -52,7 +52,7 @@ pub fn inspect(image: [u8], key: SigningKey, minimum: Minimum) -> Accepted fails
 }
 
 // A verdict tells nothing of the key, or of the tag that it would give, except whether it matches.
-pub proof fn verdict_hides_key(image: [u8], key: SigningKey, other: SigningKey, minimum: Minimum) {
+pub proof fn verdict_hides_key(image: [u8], key: SigningKey, other: SigningKey, minimum: u32) {
   require manifest.is_signed(image, key) == manifest.is_signed(image, other)
 
   claim if inspect(image, key, minimum) fails reason { inspect(image, other, minimum) fails reason }
@@ -61,23 +61,18 @@ pub proof fn verdict_hides_key(image: [u8], key: SigningKey, other: SigningKey, 
   }
 }
 
-pub spec fn is_sound(image: [u8], key: SigningKey, minimum: Minimum) -> Bool {
+pub spec fn is_sound(image: [u8], key: SigningKey, minimum: u32) -> Bool {
   is_authentic(image, key, minimum)
     and any layout: List<Section> { sections.is_layout(image, 52, layout) }
 }
 
 // Whether the manifest can be trusted, and was signed for this body.
-pub spec fn is_authentic(image: [u8], key: SigningKey, minimum: Minimum) -> Bool {
+pub spec fn is_authentic(image: [u8], key: SigningKey, minimum: u32) -> Bool {
   manifest.is_trusted(image, key, minimum) and image[12..44] == sha256.sha256(image[52..])[..]
 }
 
 // Whether the reason is true of the image, and is its first fault in the order of NOTES.md.
-pub spec fn is_first_fault(
-  image: [u8],
-  key: SigningKey,
-  minimum: Minimum,
-  reason: Refusal,
-) -> Bool {
+pub spec fn is_first_fault(image: [u8], key: SigningKey, minimum: u32, reason: Refusal) -> Bool {
   match reason {
     :untrusted(fault) => manifest.is_first_fault(image, key, minimum, fault)
     :malformed(fault) =>

@@ -1,5 +1,4 @@
 // Describes a device, and finds the ways in which a sound image doesn't fit it.
-import ./manifest { Minimum }
 import ./sections { Kind, Section, show_offset }
 
 // A size or an offset, in bytes.
@@ -15,7 +14,7 @@ pub data Device { min_counter: u32, flash: Limit?, slots: [Slot?; 4] }
 pub fn Device.slot(self, kind: Kind) -> Slot? { @slots[Int(kind)] }
 
 // What an image is checked against: a minimum counter, and a whole device if one was described.
-pub data Target { minimum: Minimum, device: Device? = none }
+pub data Target { minimum: u32, device: Device? = none }
 
 pub type Misfit =
   | no_place(Kind)

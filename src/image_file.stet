@@ -1,13 +1,13 @@
 // Reads an image from a file or a pipe.
 import io
 import system
-import ./manifest { Minimum, SigningKey, Untrusted }
+import ./manifest { SigningKey, Untrusted }
 
 // The runtime denies this name for standard input, though it allows /dev/stdin.
 const thread_input: Path = "/proc/thread-self/fd/0"
 
 // Looks at the manifest first, so that a wrong file, such as a whole disk, is never loaded.
-pub fn load(path: Path, key: SigningKey, minimum: Minimum) -> List<u8> fails Untrusted | io.Error {
+pub fn load(path: Path, key: SigningKey, minimum: u32) -> List<u8> fails Untrusted | io.Error {
   claim never uses files except [files.read]
 
   // The image is the whole file, from its first byte and with no limit on its size.

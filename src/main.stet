@@ -3,11 +3,11 @@ import cli
 import io
 import system { FsError }
 import ./boot_image { Refusal }
-import ./device { Misfit, Target }
+import ./device { Device, Misfit, Target }
 import ./device_file { BadDevice }
 import ./image_file
 import ./key_file { BadKey }
-import ./manifest { Minimum, Untrusted }
+import ./manifest { Untrusted }
 import ./report
 import ./sections { Section }
 import ./standard_error { Messages }
@@ -17,8 +17,8 @@ const exit_trouble: u8 = 2
 
 // Checks a boot image and prints its sections. Exits with 0 if the image is accepted, with 1 if
 // it's refused, and with 2 if it couldn't be checked.
-// Give --device, --min-counter or both. With both, the counter has to be at least N, and the
-// image still has to meet every line of the device file.
+// Give --device, --min-counter or both. With both, the higher minimum counts, and the image
+// still has to meet every line of the device file.
 data Options {
   image: cli.File,
   key: cli.File,      // a file that holds the build machine's key, as 32 hex digits
@@ -85,7 +85,7 @@ fn run(options: Options) fails Failure {
   }
 
   // Whoever rebuilds an image with the minimum that they were shown gets past the counter's check.
-  claim before report.render(_, _, target) { is_lowest_counter(target.minimum.unit, options) }
+  claim before report.render(_, _, target) { is_lowest_counter(target.minimum, options) }
   claim if fails :refused(:untrusted(:rolled_back(_, shown))) { is_lowest_counter(shown, options) }
 
   // Nothing is printed until the image that was read has passed, with the user's key and minimum.
@@ -120,11 +120,11 @@ fn run(options: Options) fails Failure {
 fn load_target(options: Options) -> Target fails BadDevice {
   if options.device is some(file) {
     board = device_file.load(file.path())
-    unit = options.min_counter else board.min_counter
-    return Target { minimum: Minimum(unit, factory: board.min_counter), device: board }
+    minimum = max(board.min_counter, options.min_counter else board.min_counter)
+    return Target { minimum, device: board }
   }
 
-  Target { minimum: Minimum(options.min_counter else panic("one of the two options is given")) }
+  Target { minimum: options.min_counter else panic("one of the two options is given") }
 }
 
 fn report_failure(messages: Messages, failure: Failure) -> u8 {
@@ -236,7 +236,7 @@ spec fn is_table_for(text: [u8], options: Options) -> Bool {
 spec fn is_real(failure: Failure, options: Options) -> Bool {
   match failure {
     :refused(reason) => any key_file.load(path) returned key {
-      path == options.key.path() and any target: Target {
+      path == options.key.path() and any load_target(_) returned target {
         is_target(target, options) and every image: List<u8> {
           if is_in_file(image, options.image.path()) {
             not boot_image.is_sound(image, key, target.minimum)
@@ -268,10 +268,7 @@ spec fn are_misfits_of_sound_image(misfits: [Misfit], options: Options) -> Bool 
         key_path == options.key.path()
           and (options.device is some(file) and device_path == file.path())
           and image_path == options.image.path()
-          and boot_image.is_authentic(image, key, Minimum {
-            unit: options.min_counter else board.min_counter,
-            factory: board.min_counter,
-          })
+          and boot_image.is_authentic(image, key, higher_minimum(options, board))
           and any layout: List<Section> {
             sections.is_layout(image, 52, layout)
               and not board.fits(layout, image.size)
@@ -282,19 +279,24 @@ spec fn are_misfits_of_sound_image(misfits: [Misfit], options: Options) -> Bool 
   }
 }
 
-// Whether this has the device that was read from the options' file, if they name one, and their
-// minimums. The unit's is --min-counter, and only without that is it the file's.
+// Whether this has the device that was read from the options' file, if they name one, and the
+// highest minimum that they give.
 spec fn is_target(target: Target, options: Options) -> Bool {
   match options.device {
     some(file) => any device_file.load(path) returned board {
       path == file.path()
         and target.device == board
-        and target.minimum.factory == board.min_counter
-        and target.minimum.unit == (options.min_counter else board.min_counter)
+        and target.minimum == higher_minimum(options, board)
     }
-    none => target.device is none
-      and target.minimum.factory is none
-      and options.min_counter == target.minimum.unit
+    none => target.device is none and options.min_counter == target.minimum
+  }
+}
+
+spec fn higher_minimum(options: Options, board: Device) -> u32 {
+  if options.min_counter is some(given) and given > board.min_counter {
+    given
+  } else {
+    board.min_counter
   }
 }
 

@@ -523,7 +523,8 @@ fn rolled_back(counter: u32, minimum: u32) -> CommandResult {
   refused("the anti-rollback counter is {counter}, below the device's minimum of {minimum}")
 }
 
-test "a unit's minimum is the one in the heading and in the refusal" with scenarios {
+test "a unit's minimum is the one in the heading and in the refusal, unless it's the lower"
+    with scenarios {
   board = """
     # Board C
     min-counter 5
@@ -534,9 +535,9 @@ test "a unit's minimum is the one in the heading and in the refusal" with scenar
 
     """
   with_tool(() => {
-    for minimum in [u32(4), 6, 7] {
+    for (minimum, shown) in [(u32(4), 5), (5, 5), (6, 6), (7, 7)] {
       table_text = """
-        accepted: tag matches, counter 7, device minimum {minimum}
+        accepted: tag matches, counter 7, device minimum {shown}
         section   marker at  payload at  size  free
         loader   0x00000034  0x00000040    16    48
         kernel   0x00000054  0x00000060    40   216
@@ -557,7 +558,7 @@ test "a unit's minimum can't let in a counter that's below the device file's" wi
   with_tool(() => {
     expect scan_for_unit(board, 0, board_image()) == rolled_back(7, 9)
     expect scan_for_unit(board, 7, board_image()) == rolled_back(7, 9)
-    expect scan_for_unit(board, 8, board_image()) == rolled_back(7, 8)
+    expect scan_for_unit(board, 8, board_image()) == rolled_back(7, 9)
   })
 }
 

@@ -14,12 +14,6 @@ pub const size = 52
 
 pub type SigningKey = [u8; 16]
 
-// A counter has to reach the unit's own minimum, and the one that its board leaves the factory
-// with, if that's known.
-pub data Minimum { unit: u32, factory: u32? }
-
-pub fn Minimum.new(unit: u32, factory: u32? = none) -> Minimum { Minimum { unit, factory } }
-
 // Only `check` makes one, so no other module can use a field that the tag hasn't vouched for.
 pub type Manifest { pub readonly counter: u32, pub readonly body_digest: List<u8> }
 
@@ -43,7 +37,7 @@ pub Untrusted is Shown {
 }
 
 // Returns the image's manifest, if it was signed with this key and its counter is high enough.
-pub fn check(image: [u8], key: SigningKey, minimum: Minimum) -> Manifest fails Untrusted {
+pub fn check(image: [u8], key: SigningKey, minimum: u32) -> Manifest fails Untrusted {
   claim succeeds == is_trusted(image, key, minimum)
   claim if succeeds {
     result.counter == image.load_le32(8) and result.body_digest == image[12..44]
@@ -56,25 +50,17 @@ pub fn check(image: [u8], key: SigningKey, minimum: Minimum) -> Manifest fails U
   if siphash.siphash(key, image[..tag_at]) != image.load_le64(tag_at) { fail :wrong_tag }
 
   counter = image.load_le32(counter_at)
-  if counter < minimum.unit { fail :rolled_back(counter, minimum.unit) }
-  if minimum.factory is some(factory) and counter < factory { fail :rolled_back(counter, factory) }
+  if counter < minimum { fail :rolled_back(counter, minimum) }
   Manifest { counter, body_digest: image[digest_at..tag_at] }
 }
 
 // The offsets are written out again from here on, so that a slip in a constant fails the proof.
-pub spec fn is_trusted(image: [u8], key: SigningKey, minimum: Minimum) -> Bool {
-  is_signed(image, key)
-    and image.load_le32(8) >= minimum.unit
-    and if minimum.factory is some(factory) { image.load_le32(8) >= factory }
+pub spec fn is_trusted(image: [u8], key: SigningKey, minimum: u32) -> Bool {
+  is_signed(image, key) and image.load_le32(8) >= minimum
 }
 
 // Whether the reason is true of the image, and none that comes before it in `Untrusted` is.
-pub spec fn is_first_fault(
-  image: [u8],
-  key: SigningKey,
-  minimum: Minimum,
-  reason: Untrusted,
-) -> Bool {
+pub spec fn is_first_fault(image: [u8], key: SigningKey, minimum: u32, reason: Untrusted) -> Bool {
   match reason {
     :too_short(image_size) => image_size == image.size and image.size < 52
     :wrong_magic => image.size >= 52 and not has_manifest(image)
@@ -82,7 +68,7 @@ pub spec fn is_first_fault(
     :rolled_back(counter, needed) => is_signed(image, key)
       and counter == image.load_le32(8)
       and counter < needed
-      and if counter < minimum.unit { needed == minimum.unit } else { minimum.factory == needed }
+      and needed == minimum
   }
 }
 

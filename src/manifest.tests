@@ -2,7 +2,7 @@ import sha256
 import ./samples { flip_bit, sample_key, signed_image }
 
 test "a signed manifest reads back" (counter: u32, body: List<u8>, key: SigningKey) {
-  expect check(signed_image(counter, body, key), key, Minimum(0))
+  expect check(signed_image(counter, body, key), key, 0)
     == Manifest { counter, body_digest: sha256.sha256(body)[..] }
 }
 
@@ -11,25 +11,13 @@ test "the counter has to be at least the minimum" {
   for position, counter in edges {
     image = signed_image(counter, "")
     for minimum in edges[..position + 1] {
-      expect check(image, sample_key, Minimum(minimum)).counter == counter
+      expect check(image, sample_key, minimum).counter == counter
     }
 
     for minimum in edges[position + 1..] {
-      expect check(image, sample_key, Minimum(minimum)) fails :rolled_back(found, needed)
+      expect check(image, sample_key, minimum) fails :rolled_back(found, needed)
         and (found, needed) == (counter, minimum)
     }
-  }
-}
-
-test "the counter has to reach the unit's minimum, and then the factory's" {
-  image = signed_image(7, "")
-  for unit in [u32(0), 6, 7] {
-    expect check(image, sample_key, Minimum(unit, factory: 7)).counter == 7
-    expect check(image, sample_key, Minimum(unit, factory: 8)) fails :rolled_back(7, 8)
-  }
-
-  for factory in [u32(0), 7, 8, 9, 10] {
-    expect check(image, sample_key, Minimum(9, factory)) fails :rolled_back(7, 9)
   }
 }
 
@@ -40,9 +28,9 @@ test "a change to any bit of the manifest is refused" {
     var image = signed_image(7, "")
     flip_bit(edit image, bit)
     if bit < 8 * 8 {
-      expect check(image, sample_key, Minimum(7)) fails :wrong_magic
+      expect check(image, sample_key, 7) fails :wrong_magic
     } else {
-      expect check(image, sample_key, Minimum(7)) fails :wrong_tag
+      expect check(image, sample_key, 7) fails :wrong_tag
     }
   }
 }
@@ -51,13 +39,13 @@ test "a key that's wrong in any bit is refused" {
   for bit in 0..16 * 8 {
     var key = sample_key
     flip_bit(edit key, bit)
-    expect check(signed_image(7, ""), key, Minimum(0)) fails :wrong_tag
+    expect check(signed_image(7, ""), key, 0) fails :wrong_tag
   }
 }
 
 test "a manifest that's cut short anywhere is refused" {
   for kept in 0..52 {
-    expect check(signed_image(7, "")[..kept], sample_key, Minimum(0)) fails :too_short(found)
+    expect check(signed_image(7, "")[..kept], sample_key, 0) fails :too_short(found)
       and found == kept
   }
 }

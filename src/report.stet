@@ -5,11 +5,10 @@ import ./device { Device, Slot, Target }
 import ./sections { Kind, Section, show_offset }
 
 pub fn render(accepted: Accepted, image_size: Size, target: Target) -> Text {
-  spec minimum = target.minimum.unit
   claim any unicode.format_table(rows, _) returned lines {
     is_table_of(rows, accepted.sections, target)
       and result
-        == "accepted: tag matches, counter {accepted.counter}, device minimum {minimum}\n"
+        == "accepted: tag matches, counter {accepted.counter}, device minimum {target.minimum}\n"
           + lines
           + absent_line(accepted.sections)
           + flash_line(image_size, target)
@@ -17,7 +16,7 @@ pub fn render(accepted: Accepted, image_size: Size, target: Target) -> Text {
 
   rows = table_rows(accepted.sections, target)
   var report =
-    "accepted: tag matches, counter {accepted.counter}, device minimum {target.minimum.unit}\n"
+    "accepted: tag matches, counter {accepted.counter}, device minimum {target.minimum}\n"
   report.add(unicode.format_table(rows, [:left, :right, :right, :right, :right]))
   report.add(absent_line(accepted.sections))
   report.add(flash_line(image_size, target))

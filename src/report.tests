@@ -1,4 +1,3 @@
-import ./manifest { Minimum }
 import ./sections { Section }
 
 test "the columns widen for the largest size, and for offsets past 4 GiB" {
@@ -10,7 +9,7 @@ test "the columns widen for the largest size, and for offsets past 4 GiB" {
     ],
   }
 
-  expect render(accepted, 0x1_0000_004b, Target { minimum: Minimum(0) }) == """
+  expect render(accepted, 0x1_0000_004b, Target { minimum: 0 }) == """
     accepted: tag matches, counter 4294967295, device minimum 0
     section     marker at   payload at        size
     recovery   0x00000034   0x00000040  4294967295
@@ -36,7 +35,7 @@ test "the free column widens for the largest limit, and there's no flash line wi
     none,
   ]
   device = Device { min_counter: 0, flash: none, slots }
-  expect render(accepted, 83, Target { minimum: Minimum(0), device }) == """
+  expect render(accepted, 83, Target { minimum: 0, device }) == """
     accepted: tag matches, counter 1, device minimum 0
     section   marker at  payload at  size                 free
     config   0x00000034  0x00000040     0                    -

@@ -115,7 +115,7 @@ printf 'min-counter 8\nflash 256M\nloader required\nkernel required max 32M\ncon
 bootscan: refused: the device has no place for the recovery section
 bootscan: refused: the image's size is 268435579, which is 123 over the flash's 268435456")
 
-# A unit's own minimum is in the heading, and neither it nor the file's can be got past.
+# The higher of a unit's minimum and the file's is shown, and neither can be got past.
 printf 'min-counter 5\nloader required\nkernel required max 64M\nconfig optional\nrecovery optional\n' > board
 (target=--device=board; unit=--min-counter=6; expect_scan large.img 0 \
 'accepted: tag matches, counter 8, device minimum 6
@@ -129,4 +129,6 @@ loader    0x1000005f  0x1000006b        16     -')
 
 printf 'min-counter 8\nloader required\n' > board
 (target=--device=board; unit=--min-counter=5; expect_early_refusal old.img \
+  "bootscan: refused: the anti-rollback counter is 6, below the device's minimum of 8")
+(target=--device=board; unit=--min-counter=7; expect_early_refusal old.img \
   "bootscan: refused: the anti-rollback counter is 6, below the device's minimum of 8")
