@@ -69,6 +69,8 @@ Only LF or CRLF may end a line, and the last line needs neither. An editor may a
 
 A number is hex after `0x`, or decimal, which may end in `K` (1024) or `M` (1048576). The counter must be below 2^32, and the others below 2^63. A file that's unreadable, is over 64 KiB or breaks these rules exits with 2. The message gives the number of its first bad line, but never its name or its text.
 
+A device file that was cut short is used if what's left follows these rules, since it needs no closing line or last line ending. So `min-counter 70` can become `min-counter 7`, or a last `flash` line can be lost, with no warning. Check that a copy of the file is whole before you rely on it.
+
 A sound image that doesn't fit is refused, with a line for every misfit. One that fits gets a `free` column, which is `max` less the size, and a last line if `flash` is given. With the image from above:
 
     $ printf 'min-counter 7\nflash 96\nloader required\nkernel required align 16\n' > tmp/board
@@ -105,6 +107,8 @@ Numbers are unsigned and little-endian. An image starts with its manifest:
 | 44 | 8 | the tag: SipHash-2-4 of the 44 bytes above, under the key |
 
 The body has one to four sections, in any order, with each kind at most once. A section is an 8-byte marker (`<LOADER>`, `<KERNEL>`, `<CONFIG>` or `<RECOVR>`), a 4-byte length, and that many bytes of payload, which may be none. Padding may come before, between and after sections. It needs no alignment, and can be any bytes that hold no marker.
+
+So a section that was built wrongly and then signed can pass for padding. That happens if its marker is misspelled, or is clipped because the length of the section before it is too large. It's then absent, and a section inside its payload is taken for a real one. A device file guards against that: `required` refuses an image whose section is absent, and `at` refuses one whose section isn't where it belongs.
 
 Once its manifest has passed, an image is held in memory whole. One of 64 MiB takes 0.1 to 0.3 seconds, and one with the largest payload, 4 GiB, takes about 8. If it doesn't fit in memory, there's no verdict: the program exits with 102 and no message, or the system kills it.
 

@@ -322,6 +322,22 @@ test "a required kernel whose marker is misspelled is absent" with scenarios {
   })
 }
 
+test "required and at guard against a broken section that passes for padding" with scenarios {
+  // The recovery section's marker is misspelled, or loses its first byte to the loader.
+  inner = section("<KERNEL>", "k")
+  misspelled = concat([section("<LOADER>", "a"), section("<RECOVX>", inner)])
+  clipped = concat(["<LOADER>", u32(2).le_bytes(), "a", section("<RECOVR>", inner)])
+  image = signed_image(7, each(misspelled, clipped))
+  start = "min-counter 7\nloader required\n"
+  with_tool(() => {
+    expect scan_for("{start}kernel required\nrecovery optional\n", image).exit_code == 0
+    expect scan_for("{start}kernel required\nrecovery required\n", image)
+      == refused("the recovery section is required, but absent")
+    expect scan_for("{start}kernel required at 0x4d\nrecovery optional\n", image)
+      == refused("the kernel payload is at 0x00000059, but must be at 0x0000004d")
+  })
+}
+
 test "every misfit gets a line of its own, in order" with scenarios {
   board = """
     flash 128
