@@ -228,10 +228,8 @@ proof fn words_hold_no_break(line: [u8]) {
     is_one_line(line) == if line.cut('#').1 is some(comment) { is_one_line(comment) }
   }
 
-  (start, words) = (line.cut('#').0, words_in(line))
-  cut_is(line, '#')
-  words_keep_every_byte(start)
-  prove words_in(start) == words
+  words = words_in(line)
+  words_keep_every_byte(line.cut('#').0)
   if words.size == 0 or any entry: Entry { spells(words, entry) } {
     prove every entry: Entry {
       if spells(words, entry) {
@@ -242,19 +240,12 @@ proof fn words_hold_no_break(line: [u8]) {
     }
 
     prove is_printable(words.flat_map(word => word))
-    prove every byte in start { byte == '\t' or ' ' <= byte <= '~' }
   }
 }
 
 proof fn entry_is_printable(words: [[u8]], entry: Entry) {
   claim if spells(words, entry) {
     every word in words { is_printable(word) }
-  }
-
-  if spells(words, entry) and entry is :slot(_, slot) {
-    prove every at in 2..words.size {
-      spells_limit(words[2 * (at / 2)], words[2 * (at / 2) + 1], slot) and is_printable(words[at])
-    }
   }
 }
 
