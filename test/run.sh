@@ -44,6 +44,16 @@ expect_scan -h 2 "bootscan: --help can't be given with other arguments (see --he
   cp "$top/key" "$top/small.img" .
   (key_file=$(cat key); expect_scan small.img 2 "bootscan: can't read the key file: access is denied")
   expect_scan small.img 2 "bootscan: can't read the key file: access is denied"
+
+  # With too few descriptors to keep the runtime quiet, no file is tried.
+  digits=$(cat key)
+  for limit in 3 4 5 6; do
+    code=0
+    (ulimit -n "$limit"; exec "$PROGRAM" small.img --key "$digits" --min-counter 7) 2> printed || code=$?
+    [ "$code" = 2 ]
+    [ "$(cut -d: -f1,2 printed)" = "bootscan: can't open standard error" ] || { cat printed; exit 1; }
+  done
+
   key_file=$top/key
   expect_scan small.img 2 "bootscan: can't read the image: access is denied"
   expect_scan "$top/small.img" 0 "$small_table"
