@@ -152,7 +152,7 @@ That the four markers compile into a searcher is checked on every run that searc
 
 ## What's only tested
 
-- That the runtime's own lines, which can hold a file's name, never reach standard error, by 20 kinds of name and from ordinary, deep and removed folders.
+- That the program's messages reach standard error, and that the runtime's own lines, which can hold a file's name, don't. That's tried with 20 kinds of name, from ordinary, deep and removed folders, and with too few descriptors.
 - Reading the options, and that a message about them doesn't crash or repeat a key that was typed among them.
 - Which rule a device file's bad line is said to break, and that a file of 64 KiB is read and a longer one isn't.
 - The wording of each message, and the numbers as it shows them.

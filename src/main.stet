@@ -10,7 +10,7 @@ import ./key_file { BadKey }
 import ./manifest { Untrusted }
 import ./report
 import ./sections { Section }
-import ./standard_error { Messages }
+import ./standard_error { Messages, StandardError }
 
 const exit_refused: u8 = 1
 const exit_trouble: u8 = 2
@@ -60,7 +60,7 @@ fn Failure.lines(self) -> List<Text> {
 
 // These functions write every message. None can read a file, and each is given only a failure.
 claim never uses Log except [report_failure, report_no_stream, report_usage]
-claim never uses programs except [report_failure, standard_error.take_over]
+claim never uses programs except [report_failure, StandardError.take_over]
 claim never uses files except [key_file.load, device_file.load, image_file.load]
 claim never uses Stdin except [image_file.load]
 claim never uses key_file.load except [run]
@@ -70,7 +70,7 @@ claim before report_failure(_, failure) { run failed failure }
 claim before report_usage(e) { cli.read<Options> failed e }
 
 // No file is opened while the runtime could still repeat its name.
-claim before run(_) { standard_error.take_over returned _ }
+claim before run(_) { StandardError.take_over returned _ }
 
 fn run(options: Options) fails Failure {
   claim if succeeds { has_accepted(options) }
@@ -179,7 +179,7 @@ fn main() -> u8 {
   claim never panics except [sections.marker_searcher, report_usage]
 
   // A valid command line is always run, and the exit code and the message tell how that ended.
-  claim cli.read<Options> failed _ or standard_error.take_over failed _ or run called
+  claim cli.read<Options> failed _ or StandardError.take_over failed _ or run called
   claim before run(given) {
     any cli.read<Options> returned options { options == given }
   }
@@ -197,7 +197,7 @@ fn main() -> u8 {
     return report_usage(e)
   }
 
-  messages = standard_error.take_over() catch reason { return report_no_stream(reason) }
+  messages = StandardError.take_over() catch reason { return report_no_stream(reason) }
   run(options) catch failure { return report_failure(messages, failure) }
   0
 }

@@ -4,6 +4,15 @@ import ./manifest { SigningKey }
 import ./samples { flip_bit, section, signed_image }
 import ./sections { Kind }
 
+// The simulated machine's log is its standard error. The scripts in test/ try the real provider.
+type ToLog {}
+
+ToLog is StandardError {
+  fn take_over(self) -> Messages fails FsError { :log }
+}
+
+with StandardError = ToLog {}
+
 fn sample_image() -> List<u8> {
   signed_image(7, concat([
     section("<LOADER>", "boot"),
@@ -168,7 +177,7 @@ test "a read or a write that fails isn't a verdict on the image" with scenarios 
 
     simulate(only: [:error], () => {
       outcome = run_command("boot.img --key key --min-counter 7")
-      steps = ["open standard error", "read the key file", "read the image", "write the table"]
+      steps = ["read the key file", "read the image", "write the table"]
       expect outcome == accepted
         or steps.any(step => outcome == trouble("can't {step}: the system reported an error"))
     })
@@ -519,7 +528,7 @@ test "a device file that fails to be read is never taken for a shorter one" with
     write_file("boot.img", board_image())
     simulate(only: [:error], () => {
       outcome = run_command("boot.img --key key --device board")
-      steps = ["open standard error", "read the key file", "read the device file", "read the image"]
+      steps = ["read the key file", "read the device file", "read the image"]
       expect outcome == refused("the image's size is 152, which is 1 over the flash's 151")
         or steps.any(step => outcome == trouble("can't {step}: the system reported an error"))
     })

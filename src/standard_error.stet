@@ -7,17 +7,29 @@ import exec
 import net
 import system { FsError }
 
-// With no stream, messages go to the log.
-pub type Messages { stream: net.ConnId? }
+// This is a port because the tests' simulated machine has no descriptors, and only a log.
+pub port StandardError {
+  // Returns the only way that's left to standard error. Whatever else is written there is dropped.
+  take_over() -> Messages fails FsError
+}
 
-// Returns the only way that's left to standard error. Whatever else is written there is dropped.
-pub fn take_over() -> Messages fails FsError {
-  // A folder isn't a stream, and shows nothing. Nor has the tests' simulated machine got one.
-  kept = open() catch :invalid { return Messages { stream: none } }
+pub type Messages = stream(net.ConnId) | log
 
-  // Closing one connection puts /dev/null in the place of descriptor 2, and leaves the other open.
-  Net.close(open().into_owner())
-  Messages { stream: kept }
+type Descriptor {}
+
+default StandardError = Descriptor {}
+
+Descriptor is StandardError {
+  fn take_over(self) -> Messages fails FsError {
+    claim if succeeds { result is :stream(_) and Net.close called }
+    claim never panics
+
+    kept = open()
+
+    // Closing another connection to it puts /dev/null in the place of descriptor 2.
+    Net.close(open().into_owner())
+    :stream(kept)
+  }
 }
 
 fn open() -> net.ConnId fails FsError {
@@ -31,10 +43,10 @@ fn open() -> net.ConnId fails FsError {
 pub fn Messages.write(self, message: Str) {
   claim Net.write.calls.size + Log.line.calls.size == 1
   claim before Net.write(_, bytes) { bytes == message.bytes + ['\n'] }
-  claim before Log.line(line) { @stream is none and line == system.unquoted_line(message) }
+  claim before Log.line(line) { self is :log and line == system.unquoted_line(message) }
 
-  match @stream {
-    some(stream) => _ = Net.write(stream, "{message}\n")
-    none => Log.line(system.unquoted_line(message))
+  match self {
+    :stream(stream) => _ = Net.write(stream, "{message}\n")
+    :log => Log.line(system.unquoted_line(message))
   }
 }
