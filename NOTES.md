@@ -1,7 +1,7 @@
 # Notes
 
 ## Open questions
-None.
+- Is it all right that rule 14 needs `/dev/null`? Stet's runtime logs the name of a read that it denies, and the program can quiet it only by sending that to `/dev/null`. In a chroot with no `/dev/null`, a key that's typed as one of README.md's unreadable names is still shown. `may read anything` in package.stet should end those denials, but would leave rule 15 with nothing to enforce it as the program runs, so the limit stays.
 
 ## Rules that must always hold
 1. An image is never accepted unless its tag matches the exact bytes of its manifest, under my key.
