@@ -13,6 +13,32 @@ ToLog is StandardError {
 
 with StandardError = ToLog {}
 
+// Runs the scene on a machine that has the files `key` and `boot.img`, which is `sample_image`.
+fn with_tool(scene: fn()) {
+  image = sample_image()
+  files: [(Str, [u8])] = [("key", "000102030405060708090a0b0c0d0e0f\r\n"), ("boot.img", image)]
+  scenarios.run(main, autostart: false, files: files, scene)
+}
+
+// Checks the image with `--device` if a device file's text is given, and with `--min-counter` if a
+// minimum is. With both, it also expects that their order makes no difference.
+fn scan(image: [u8], device: [u8]? = none, minimum: u32? = none) -> CommandResult {
+  write_file("other.img", image)
+  var options = List<Text>()
+  if device is some(text) {
+    write_file("board", text)
+    options.push("--device board")
+  }
+
+  if minimum is some(counter) { options.push("--min-counter {counter}") }
+  outcome = run_command("other.img --key key {options.join(" ")}")
+  if options.size == 2 {
+    expect run_command("other.img --key key {options.reversed().join(" ")}") == outcome
+  }
+
+  outcome
+}
+
 fn sample_image() -> List<u8> {
   signed_image(7, concat([
     section("<LOADER>", "boot"),
@@ -23,23 +49,69 @@ fn sample_image() -> List<u8> {
   ]))
 }
 
-fn with_tool(scene: fn()) {
-  image = sample_image()
-  files: [(Str, [u8])] = [("key", "000102030405060708090a0b0c0d0e0f\r\n"), ("boot.img", image)]
-  scenarios.run(main, autostart: false, files: files, scene)
+fn counter_image(counter: u32) -> List<u8> { signed_image(counter, section("<KERNEL>", "")) }
+
+// This has 134 bytes, with payloads at 0x40, 0x52 and 0x86.
+fn backward_image() -> List<u8> {
+  signed_image(7, concat([
+    section("<RECOVR>", "rescue"),
+    section("<KERNEL>", "k".repeat(40)),
+    section("<LOADER>", ""),
+  ]))
 }
 
-fn scan(image: [u8]) -> CommandResult {
-  write_file("other.img", image)
-  run_command("other.img --key key --min-counter 7")
+// This has 152 bytes, with payloads at 0x40, 0x60 and 0x94.
+fn board_image() -> List<u8> {
+  signed_image(7, concat([
+    section("<LOADER>", "jump to <RECOVR>"),
+    "....",
+    section("<KERNEL>", "k".repeat(40)),
+    section("<CONFIG>", ""),
+    "....",
+  ]))
+}
+
+// The outcome when `board_image` fits a device file. `free` has a cell for each section.
+fn board_table(minimum: u32, free: [Str] = ["-", "-", "-"], flash: Int? = none) -> CommandResult {
+  table_text = """
+    accepted: tag matches, counter 7, device minimum {minimum}
+    section   marker at  payload at  size  free
+    loader   0x00000034  0x00000040    16  {free[0].pad_start(4)}
+    kernel   0x00000054  0x00000060    40  {free[1].pad_start(4)}
+    config   0x00000088  0x00000094     0  {free[2].pad_start(4)}
+    absent: recovery
+
+    """
+  flash_line = if flash is some(size) { "flash: 152 of {size} bytes used\n" } else { "" }
+  CommandResult { stdout: table_text + flash_line }
 }
 
 fn refused(reason: Str) -> CommandResult {
   CommandResult { exit_code: 1, stderr: "bootscan: refused: {reason}\n" }
 }
 
+fn refused_for(reasons: [Str]) -> CommandResult {
+  CommandResult { exit_code: 1, stderr: reasons.map(reason => refused(reason).stderr).join("") }
+}
+
+fn rolled_back(counter: u32, minimum: u32) -> CommandResult {
+  refused("the anti-rollback counter is {counter}, below the device's minimum of {minimum}")
+}
+
+fn wrong_tag() -> CommandResult {
+  refused("the manifest's tag doesn't match, so it was changed or signed with another key")
+}
+
+fn body_changed() -> CommandResult {
+  refused("the bytes after the manifest don't match the digest that it was signed with")
+}
+
 fn trouble(reason: Str) -> CommandResult {
   CommandResult { exit_code: 2, stderr: "bootscan: {reason}\n" }
+}
+
+fn bad_key() -> CommandResult {
+  trouble("the key file has to hold 32 hex digits on one line")
 }
 
 test "an accepted image's sections are printed" with scenarios {
@@ -105,48 +177,45 @@ test "the command accepts a counter that equals the minimum, and refuses the one
   counter: u32,
 ) with scenarios {
   with_tool(() => {
-    write_file("boot.img", signed_image(counter, section("<KERNEL>", "")))
+    write_file("boot.img", counter_image(counter))
     expect run_command("boot.img --key key --min-counter {counter}").exit_code == 0
     if counter.checked_add(1) is some(higher) {
       expect run_command("boot.img --key key --min-counter {higher}")
-        == refused("the anti-rollback counter is {counter}, below the device's minimum of {higher}")
+        == rolled_back(counter, higher)
     }
   })
 }
 
 test "an untrusted manifest is refused with its reason, and no table" with scenarios {
   with_tool(() => {
-    expect scan("") == refused("the image ends after 0 of the manifest's 52 bytes")
-    expect scan("x".repeat(52))
+    expect scan("", minimum: 7) == refused("the image ends after 0 of the manifest's 52 bytes")
+    expect scan("x".repeat(52), minimum: 7)
       == refused("it isn't a boot image, since it doesn't start with BOOTIMG1")
-    expect scan(signed_image(7, section("<LOADER>", ""), key: [9; 16]))
-      == refused("the manifest's tag doesn't match, so it was changed or signed with another key")
-    expect run_command("boot.img --key key --min-counter 8")
-      == refused("the anti-rollback counter is 7, below the device's minimum of 8")
+    expect scan(signed_image(7, section("<LOADER>", ""), key: [9; 16]), minimum: 7) == wrong_tag()
+    expect run_command("boot.img --key key --min-counter 8") == rolled_back(7, 8)
   })
 }
 
 test "an unsound body is refused with its reason, and no table" with scenarios {
   with_tool(() => {
     var image = sample_image()
-    expect scan(image[..52]) == refused("the image has no sections")
-    expect scan(image[..0x5b])
+    expect scan(image[..52], minimum: 7) == refused("the image has no sections")
+    expect scan(image[..0x5b], minimum: 7)
       == refused("the image ends inside the length of the kernel section at 0x00000050")
-    expect scan(image[..0x60]) == refused(
+    expect scan(image[..0x60], minimum: 7) == refused(
       "the kernel section at 0x00000050 has a length of 17, but the image ends after 4 of those bytes"
     )
-    expect scan(signed_image(7, section("<CONFIG>", "").repeat(2)))
+    expect scan(signed_image(7, section("<CONFIG>", "").repeat(2)), minimum: 7)
       == refused("the config section appears at 0x00000034 and again at 0x00000040")
 
     flip_bit(edit image, 0x100 * 8)
-    expect scan(image)
-      == refused("the bytes after the manifest don't match the digest that it was signed with")
+    expect scan(image, minimum: 7) == body_changed()
   })
 }
 
 test "standard input is read as the image only if it's named" with scenarios {
   with_tool(() => {
-    accepted = scan(sample_image())
+    accepted = scan(sample_image(), minimum: 7)
     options = "--key key --min-counter 7"
     expect run_command("/proc/thread-self/fd/0 {options}", input: sample_image()) == accepted
     expect run_command("/proc/thread-self/fd/00 {options}", input: sample_image())
@@ -162,8 +231,7 @@ test "a missing file or a bad key isn't a verdict on the image" with scenarios {
       == trouble("can't read the key file: no such file or folder")
     for contents in ["", "0001020304", "0".repeat(64)] {
       write_file("key", contents)
-      expect run_command("boot.img --key key --min-counter 0")
-        == trouble("the key file has to hold 32 hex digits on one line")
+      expect run_command("boot.img --key key --min-counter 0") == bad_key()
     }
   })
 }
@@ -228,16 +296,15 @@ test "a mistyped or wrong key isn't shown, and nor is a key file that's given as
     digits = codec.hex(key)
     for mistyped in [digits[1..], "{digits}0", "g{digits[1..]}", "key={digits}"] {
       write_file("key", mistyped)
-      expect scan(sample_image()) == trouble("the key file has to hold 32 hex digits on one line")
+      expect scan(sample_image(), minimum: 7) == bad_key()
     }
 
     write_file("key", digits)
-    expect scan(digits) == refused("the image ends after 32 of the manifest's 52 bytes")
+    expect scan(digits, minimum: 7) == refused("the image ends after 32 of the manifest's 52 bytes")
 
     var other = key
     flip_bit(edit other, 0)
-    expect scan(signed_image(7, section("<LOADER>", ""), other))
-      == refused("the manifest's tag doesn't match, so it was changed or signed with another key")
+    expect scan(signed_image(7, section("<LOADER>", ""), other), minimum: 7) == wrong_tag()
   })
 }
 
@@ -278,41 +345,11 @@ test "a table that can't be written isn't a success" with scenarios {
   })
 }
 
-fn scan_for(device_text: [u8], image: [u8]) -> CommandResult {
-  write_file("board", device_text)
-  write_file("other.img", image)
-  run_command("other.img --key key --device board")
-}
-
-fn refused_for(reasons: [Str]) -> CommandResult {
-  CommandResult { exit_code: 1, stderr: reasons.map(reason => refused(reason).stderr).join("") }
-}
-
-// This has 152 bytes, with payloads at 0x40, 0x60 and 0x94.
-fn board_image() -> List<u8> {
-  signed_image(7, concat([
-    section("<LOADER>", "jump to <RECOVR>"),
-    "....",
-    section("<KERNEL>", "k".repeat(40)),
-    section("<CONFIG>", ""),
-    "....",
-  ]))
-}
-
-// This has 134 bytes, with payloads at 0x40, 0x52 and 0x86.
-fn backward_image() -> List<u8> {
-  signed_image(7, concat([
-    section("<RECOVR>", "rescue"),
-    section("<KERNEL>", "k".repeat(40)),
-    section("<LOADER>", ""),
-  ]))
-}
-
 test "an image that's one byte too large for its device is refused" with scenarios {
   board =
     "min-counter 7\nflash 151\nloader required\nkernel required max 39\nconfig optional align 8\n"
   with_tool(() => {
-    expect scan_for(board, board_image()) == refused_for([
+    expect scan(board_image(), device: board) == refused_for([
       "the kernel section's size is 40, which is 1 over its limit of 39",
       "the config payload is at 0x00000094, which isn't a multiple of 8",
       "the image's size is 152, which is 1 over the flash's 151",
@@ -326,7 +363,7 @@ test "a required kernel whose marker is misspelled is absent" with scenarios {
     section("<KERNAL>", "vmlinuz"),
   ]))
   with_tool(() => {
-    expect scan_for("min-counter 7\nloader required\nkernel required\n", image)
+    expect scan(image, device: "min-counter 7\nloader required\nkernel required\n")
       == refused("the kernel section is required, but absent")
   })
 }
@@ -339,10 +376,10 @@ test "required and at guard against a broken section that passes for padding" wi
   image = signed_image(7, each(misspelled, clipped))
   start = "min-counter 7\nloader required\n"
   with_tool(() => {
-    expect scan_for("{start}kernel required\nrecovery optional\n", image).exit_code == 0
-    expect scan_for("{start}kernel required\nrecovery required\n", image)
+    expect scan(image, device: "{start}kernel required\nrecovery optional\n").exit_code == 0
+    expect scan(image, device: "{start}kernel required\nrecovery required\n")
       == refused("the recovery section is required, but absent")
-    expect scan_for("{start}kernel required at 0x4d\nrecovery optional\n", image)
+    expect scan(image, device: "{start}kernel required at 0x4d\nrecovery optional\n")
       == refused("the kernel payload is at 0x00000059, but must be at 0x0000004d")
   })
 }
@@ -356,7 +393,7 @@ test "every misfit gets a line of its own, in order" with scenarios {
     min-counter 0
     """
   with_tool(() => {
-    expect scan_for(board, backward_image()) == refused_for([
+    expect scan(backward_image(), device: board) == refused_for([
       "the loader section is required, but empty",
       "the loader payload is at 0x00000086, but must be at 0x00000040",
       "the kernel section's size is 40, which is 8 over its limit of 32",
@@ -370,12 +407,11 @@ test "every misfit gets a line of its own, in order" with scenarios {
 
 test "an unsound image is refused for that alone, however badly it fits" with scenarios {
   with_tool(() => {
-    expect scan_for("min-counter 8\nloader required\n", backward_image())
-      == refused("the anti-rollback counter is 7, below the device's minimum of 8")
-    expect scan_for("min-counter 7\nflash 1\n", backward_image()[..52])
+    expect scan(backward_image(), device: "min-counter 8\nloader required\n") == rolled_back(7, 8)
+    expect scan(backward_image()[..52], device: "min-counter 7\nflash 1\n")
       == refused("the image has no sections")
-    expect scan_for("min-counter 7\nflash 1\n", concat([backward_image(), "."]))
-      == refused("the bytes after the manifest don't match the digest that it was signed with")
+    expect scan(concat([backward_image(), "."]), device: "min-counter 7\nflash 1\n")
+      == body_changed()
   })
 }
 
@@ -390,7 +426,8 @@ test "a bad device file is reported after the key is read, and before the image 
     expect run_command("x --key key --device board") == trouble(
       "line 4 of the device file is bad: a limit has to be max, at or align, and then a number"
     )
-    expect scan_for("kernel required\n", "") == trouble("the device file has to give a min-counter")
+    expect scan("", device: "kernel required\n")
+      == trouble("the device file has to give a min-counter")
   })
 }
 
@@ -401,38 +438,27 @@ fn bad_ending(line_number: Int) -> CommandResult {
 test "a comment can't hide what an editor shows as the next line" with scenarios {
   with_tool(() => {
     start = "min-counter 7\nloader required\nkernel required\nconfig optional\n"
-    expect scan_for("{start}# limit\rflash 96\n", board_image()) == bad_ending(5)
-    expect scan_for("{start}\n# the end\r", board_image()) == bad_ending(6)
+    expect scan(board_image(), device: "{start}# limit\rflash 96\n") == bad_ending(5)
+    expect scan(board_image(), device: "{start}\n# the end\r") == bad_ending(6)
 
     board = "min-counter 7\r\nloader required # limit\u{2028}flash 96\r\nkernel required\r\nconfig maybe\r\n"
-    expect scan_for(board, board_image()) == bad_ending(2)
+    expect scan(board_image(), device: board) == bad_ending(2)
   })
 }
 
 test "a comment may hold other characters that aren't ASCII, and end in CRLF" with scenarios {
   board = "# Board C — révision 2…\r\nloader required # fine\r\nkernel required # fine\r\n"
     + "config optional # fine\r\nflash 152\nmin-counter 7"
-  table_text = """
-    accepted: tag matches, counter 7, device minimum 7
-    section   marker at  payload at  size  free
-    loader   0x00000034  0x00000040    16     -
-    kernel   0x00000054  0x00000060    40     -
-    config   0x00000088  0x00000094     0     -
-    absent: recovery
-    flash: 152 of 152 bytes used
-
-    """
   with_tool(() => {
-    expect scan_for(board, board_image()) == CommandResult { stdout: table_text }
+    expect scan(board_image(), device: board) == board_table(7, flash: 152)
   })
 }
 
 test "a device file may have 64 KiB, and no more" with scenarios {
   largest = "\nmin-counter 8".pad_start(65_536, '#')
   with_tool(() => {
-    expect scan_for(largest, board_image())
-      == refused("the anti-rollback counter is 7, below the device's minimum of 8")
-    expect scan_for("{largest}\n", board_image()) == trouble("the device file is over 64 KiB")
+    expect scan(board_image(), device: largest) == rolled_back(7, 8)
+    expect scan(board_image(), device: "{largest}\n") == trouble("the device file is over 64 KiB")
   })
 }
 
@@ -441,7 +467,7 @@ test "a key that's given as the device file, or as its name, isn't shown" (key: 
   with_tool(() => {
     expect run_command("boot.img --key key --device {codec.hex(key)}")
       == trouble("can't read the device file: no such file or folder")
-    expect scan_for(codec.hex(key), board_image()) == trouble(
+    expect scan(board_image(), device: codec.hex(key)) == trouble(
       "line 1 of the device file is bad: it has to start with min-counter, flash or a kind of section"
     )
   })
@@ -462,17 +488,7 @@ test "at least one of a device file and a minimum has to be given, and neither t
     expect run_command("boot.img --key key")
       == trouble("at least one of --device and --min-counter is needed (see --help)")
 
-    table_text = """
-      accepted: tag matches, counter 7, device minimum 7
-      section   marker at  payload at  size  free
-      loader   0x00000034  0x00000040    16     -
-      kernel   0x00000054  0x00000060    40     -
-      config   0x00000088  0x00000094     0     -
-      absent: recovery
-
-      """
-    expect run_command("boot.img --key key --device board --min-counter 7")
-      == CommandResult { stdout: table_text }
+    expect run_command("boot.img --key key --device board --min-counter 7") == board_table(7)
   })
 }
 
@@ -487,36 +503,17 @@ test "an image that fits is shown with the room that's left" with scenarios {
     config optional
 
     """
-  table_text = """
-    accepted: tag matches, counter 7, device minimum 5
-    section   marker at  payload at  size  free
-    loader   0x00000034  0x00000040    16  1008
-    kernel   0x00000054  0x00000060    40   216
-    config   0x00000088  0x00000094     0     -
-    absent: recovery
-    flash: 152 of 1048576 bytes used
-
-    """
   with_tool(() => {
-    expect scan_for(board, board_image()) == CommandResult { stdout: table_text }
+    expect scan(board_image(), device: board)
+      == board_table(5, free: ["1008", "216", "-"], flash: 1_048_576)
   })
 }
 
 test "an image that meets every limit exactly is accepted" with scenarios {
   board = "recovery optional at 0x1000\r\nconfig\toptional\tmax 0 align 4\r\n"
     + "  kernel required at 96 max 40\r\nflash 152\r\nloader optional max 16\r\nmin-counter 0x7"
-  table_text = """
-    accepted: tag matches, counter 7, device minimum 7
-    section   marker at  payload at  size  free
-    loader   0x00000034  0x00000040    16     0
-    kernel   0x00000054  0x00000060    40     0
-    config   0x00000088  0x00000094     0     0
-    absent: recovery
-    flash: 152 of 152 bytes used
-
-    """
   with_tool(() => {
-    expect scan_for(board, board_image()) == CommandResult { stdout: table_text }
+    expect scan(board_image(), device: board) == board_table(7, free: ["0", "0", "0"], flash: 152)
   })
 }
 
@@ -535,19 +532,6 @@ test "a device file that fails to be read is never taken for a shorter one" with
   })
 }
 
-// Gives both options, and checks that their order makes no difference.
-fn scan_for_unit(device_text: [u8], minimum: u32, image: [u8]) -> CommandResult {
-  write_file("board", device_text)
-  write_file("other.img", image)
-  outcome = run_command("other.img --key key --device board --min-counter {minimum}")
-  expect run_command("other.img --key key --min-counter {minimum} --device board") == outcome
-  outcome
-}
-
-fn rolled_back(counter: u32, minimum: u32) -> CommandResult {
-  refused("the anti-rollback counter is {counter}, below the device's minimum of {minimum}")
-}
-
 test "a unit's minimum is the one in the heading and in the refusal, unless it's the lower"
     with scenarios {
   board = """
@@ -560,49 +544,30 @@ test "a unit's minimum is the one in the heading and in the refusal, unless it's
 
     """
   with_tool(() => {
-    for (minimum, shown) in [(u32(4), 5), (5, 5), (6, 6), (7, 7)] {
-      table_text = """
-        accepted: tag matches, counter 7, device minimum {shown}
-        section   marker at  payload at  size  free
-        loader   0x00000034  0x00000040    16    48
-        kernel   0x00000054  0x00000060    40   216
-        config   0x00000088  0x00000094     0     -
-        absent: recovery
-        flash: 152 of 1024 bytes used
-
-        """
-      expect scan_for_unit(board, minimum, board_image()) == CommandResult { stdout: table_text }
+    for (minimum, shown) in [(u32(4), u32(5)), (5, 5), (6, 6), (7, 7)] {
+      expect scan(board_image(), device: board, minimum: minimum)
+        == board_table(shown, free: ["48", "216", "-"], flash: 1024)
     }
 
-    expect scan_for_unit(board, 8, board_image()) == rolled_back(7, 8)
+    expect scan(board_image(), device: board, minimum: 8) == rolled_back(7, 8)
   })
 }
 
 test "a unit's minimum can't let in a counter that's below the device file's" with scenarios {
   board = "min-counter 9\nloader required\nkernel required\nconfig optional\n"
   with_tool(() => {
-    expect scan_for_unit(board, 0, board_image()) == rolled_back(7, 9)
-    expect scan_for_unit(board, 7, board_image()) == rolled_back(7, 9)
-    expect scan_for_unit(board, 8, board_image()) == rolled_back(7, 9)
+    expect scan(board_image(), device: board, minimum: 0) == rolled_back(7, 9)
+    expect scan(board_image(), device: board, minimum: 7) == rolled_back(7, 9)
+    expect scan(board_image(), device: board, minimum: 8) == rolled_back(7, 9)
   })
 }
 
 test "with both options, the higher minimum is in the refusal and in the heading" with scenarios {
   slots = "loader required\nkernel required\nconfig optional\n"
-  table_text = """
-    accepted: tag matches, counter 7, device minimum 6
-    section   marker at  payload at  size  free
-    loader   0x00000034  0x00000040    16     -
-    kernel   0x00000054  0x00000060    40     -
-    config   0x00000088  0x00000094     0     -
-    absent: recovery
-
-    """
   with_tool(() => {
-    expect scan_for_unit("min-counter 10\n{slots}", 8, board_image()) == rolled_back(7, 10)
-    expect scan_for_unit("min-counter 8\n{slots}", 10, board_image()) == rolled_back(7, 10)
-    expect scan_for_unit("min-counter 6\n{slots}", 5, board_image())
-      == CommandResult { stdout: table_text }
+    expect scan(board_image(), device: "min-counter 10\n{slots}", minimum: 8) == rolled_back(7, 10)
+    expect scan(board_image(), device: "min-counter 8\n{slots}", minimum: 10) == rolled_back(7, 10)
+    expect scan(board_image(), device: "min-counter 6\n{slots}", minimum: 5) == board_table(6)
   })
 }
 
@@ -611,35 +576,33 @@ test "the minimum that's shown is the lowest counter that passes" (
   unit: u32,
   factory: u32,
 ) with scenarios {
-  options = each("--min-counter {unit}", "--device board", "--device board --min-counter {unit}")
+  board = "min-counter {factory}\nkernel optional\n"
+  (has_device, has_minimum) = each((false, true), (true, false), (true, true))
+  device: [u8]? = if has_device { board.bytes } else { none }
+  minimum: u32? = if has_minimum { unit } else { none }
   with_tool(() => {
-    write_file("board", "min-counter {factory}\nkernel optional\n")
-    outcome = scan_counter(counter, options)
+    outcome = scan(counter_image(counter), device, minimum)
 
     // It's the last word of both the heading and the refusal.
     line = (outcome.stdout + outcome.stderr).lines()[0]
     shown = u32(line.words().last()?.to_int() else panic("no minimum was shown"))
-    expect scan_counter(shown, options).exit_code == 0
+    expect scan(counter_image(shown), device, minimum).exit_code == 0
     if shown > 0 {
-      expect scan_counter(shown - 1, options) == rolled_back(shown - 1, shown)
+      expect scan(counter_image(shown - 1), device, minimum) == rolled_back(shown - 1, shown)
     }
   })
-}
-
-fn scan_counter(counter: u32, options: Str) -> CommandResult {
-  write_file("other.img", signed_image(counter, section("<KERNEL>", "")))
-  run_command("other.img --key key {options}")
 }
 
 test "a unit's minimum is checked after the tag, and before the sections and the fit"
     with scenarios {
   board = "min-counter 0\nflash 128\nloader required\nkernel required max 32\n"
   with_tool(() => {
-    expect scan_for_unit(board, 8, signed_image(7, section("<LOADER>", ""), key: [9; 16]))
-      == refused("the manifest's tag doesn't match, so it was changed or signed with another key")
-    expect scan_for_unit(board, 8, backward_image()[..52]) == rolled_back(7, 8)
-    expect scan_for_unit(board, 0xffff_ffff, backward_image()) == rolled_back(7, 0xffff_ffff)
-    expect scan_for_unit(board, 7, backward_image()) == refused_for([
+    expect scan(signed_image(7, section("<LOADER>", ""), key: [9; 16]), device: board, minimum: 8)
+      == wrong_tag()
+    expect scan(backward_image()[..52], device: board, minimum: 8) == rolled_back(7, 8)
+    expect scan(backward_image(), device: board, minimum: 0xffff_ffff)
+      == rolled_back(7, 0xffff_ffff)
+    expect scan(backward_image(), device: board, minimum: 7) == refused_for([
       "the loader section is required, but empty",
       "the kernel section's size is 40, which is 8 over its limit of 32",
       "the device has no place for the recovery section",
@@ -650,9 +613,12 @@ test "a unit's minimum is checked after the tag, and before the sections and the
 
 test "a unit's minimum doesn't excuse a bad device file" with scenarios {
   with_tool(() => {
-    expect scan_for_unit("loader required\nkernel required\nconfig optional\n", 7, board_image())
-      == trouble("the device file has to give a min-counter")
-    expect scan_for_unit("min-counter 0x100000000\n", 7, board_image())
+    expect scan(
+      board_image(),
+      device: "loader required\nkernel required\nconfig optional\n",
+      minimum: 7,
+    ) == trouble("the device file has to give a min-counter")
+    expect scan(board_image(), device: "min-counter 0x100000000\n", minimum: 7)
       == trouble("line 1 of the device file is bad: the counter has to be below 2^32")
   })
 }
