@@ -487,8 +487,6 @@ test "at least one of a device file and a minimum has to be given, and neither t
       == trouble("--min-counter was given twice (see --help)")
     expect run_command("boot.img --key key")
       == trouble("at least one of --device and --min-counter is needed (see --help)")
-
-    expect run_command("boot.img --key key --device board --min-counter 7") == board_table(7)
   })
 }
 
@@ -532,42 +530,33 @@ test "a device file that fails to be read is never taken for a shorter one" with
   })
 }
 
-test "a unit's minimum is the one in the heading and in the refusal, unless it's the lower"
+test "with both options, the higher minimum counts, and is in the heading or the refusal"
     with scenarios {
-  board = """
+  plain = "loader required\nkernel required\nconfig optional\n"
+  limited = """
     # Board C
-    min-counter 5
     flash 1K
     loader required at 0x40 max 64
     kernel required max 0x100 align 32
     config optional
 
     """
+  (lines, free, flash) =
+    each<(Str, [Str; 3], Int?)>((plain, ["-", "-", "-"], none), (limited, ["48", "216", "-"], 1024))
+
+  // Each row has the device file's minimum, the unit's, and the one that counts.
+  met: [(u32, u32, u32)] = [(5, 4, 5), (5, 5, 5), (5, 6, 6), (5, 7, 7), (6, 5, 6), (7, 7, 7)]
+  missed: [(u32, u32, u32)] = [(5, 8, 8), (9, 0, 9), (9, 7, 9), (9, 8, 9), (10, 8, 10), (8, 10, 10)]
   with_tool(() => {
-    for (minimum, shown) in [(u32(4), u32(5)), (5, 5), (6, 6), (7, 7)] {
-      expect scan(board_image(), device: board, minimum: minimum)
-        == board_table(shown, free: ["48", "216", "-"], flash: 1024)
+    for (factory, unit, higher) in met {
+      expect scan(board_image(), device: "min-counter {factory}\n{lines}", minimum: unit)
+        == board_table(higher, free, flash)
     }
 
-    expect scan(board_image(), device: board, minimum: 8) == rolled_back(7, 8)
-  })
-}
-
-test "a unit's minimum can't let in a counter that's below the device file's" with scenarios {
-  board = "min-counter 9\nloader required\nkernel required\nconfig optional\n"
-  with_tool(() => {
-    expect scan(board_image(), device: board, minimum: 0) == rolled_back(7, 9)
-    expect scan(board_image(), device: board, minimum: 7) == rolled_back(7, 9)
-    expect scan(board_image(), device: board, minimum: 8) == rolled_back(7, 9)
-  })
-}
-
-test "with both options, the higher minimum is in the refusal and in the heading" with scenarios {
-  slots = "loader required\nkernel required\nconfig optional\n"
-  with_tool(() => {
-    expect scan(board_image(), device: "min-counter 10\n{slots}", minimum: 8) == rolled_back(7, 10)
-    expect scan(board_image(), device: "min-counter 8\n{slots}", minimum: 10) == rolled_back(7, 10)
-    expect scan(board_image(), device: "min-counter 6\n{slots}", minimum: 5) == board_table(6)
+    for (factory, unit, higher) in missed {
+      expect scan(board_image(), device: "min-counter {factory}\n{lines}", minimum: unit)
+        == rolled_back(7, higher)
+    }
   })
 }
 
@@ -612,12 +601,10 @@ test "a unit's minimum is checked after the tag, and before the sections and the
 }
 
 test "a unit's minimum doesn't excuse a bad device file" with scenarios {
+  no_counter = "loader required\nkernel required\nconfig optional\n"
   with_tool(() => {
-    expect scan(
-      board_image(),
-      device: "loader required\nkernel required\nconfig optional\n",
-      minimum: 7,
-    ) == trouble("the device file has to give a min-counter")
+    expect scan(board_image(), device: no_counter, minimum: 7)
+      == trouble("the device file has to give a min-counter")
     expect scan(board_image(), device: "min-counter 0x100000000\n", minimum: 7)
       == trouble("line 1 of the device file is bad: the counter has to be below 2^32")
   })
