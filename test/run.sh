@@ -63,6 +63,19 @@ expect_scan -h 2 "bootscan: --help can't be given with other arguments (see --he
 { head -c 20 small.img; sleep 0.2; tail -c +21 small.img; } | expect_scan /dev/stdin 0 "$small_table"
 cat key | (key_file=/dev/stdin; expect_scan small.img 0 "$small_table")
 
+# The key may be in capitals and end in CRLF, and the sections may come in any order.
+printf '8F3A61C2D4E5079B1A2B3C4D5E6F7081\r\n' > capitals.key
+printf 'rescue' > recovery
+printf 'vmlinuz 6.12 for board C, build jmkfeega' > long_kernel
+make_image 7 recovery=recovery kernel=long_kernel loader=/dev/null |
+  (key_file=capitals.key; target=--min-counter=0; expect_scan /dev/stdin 0 \
+'accepted: tag matches, counter 7, device minimum 0
+section    marker at  payload at  size
+recovery  0x00000034  0x00000040     6
+kernel    0x00000046  0x00000052    40
+loader    0x0000007a  0x00000086     0
+absent: config')
+
 # The runtime can't tell where this name for standard input leads.
 expect_scan /proc/thread-self/fd/0 0 "$small_table" < small.img
 cat small.img | expect_scan /proc/thread-self/fd/0 0 "$small_table"

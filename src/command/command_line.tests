@@ -37,10 +37,12 @@ test "help exits with 0 only if nothing else was asked for" with scenarios {
     expect alone.stdout.starts_with("usage: bootscan [options] IMAGE\n")
     expect alone.stdout.contains("Give --device, --min-counter or both.")
 
-    // In the first of these, a script has passed on the name of an image.
+    // In the first of these, a script has passed on the name of an image. In the last, the image
+    // would have been accepted.
     for others in [
       "{help} --key key --min-counter 8",
       "boot.img --key key --min-counter 8 {help}",
+      "boot.img --key key --min-counter 7 {help}",
     ] {
       expect run_command(others)
         == trouble("--help can't be given with other arguments (see --help)")

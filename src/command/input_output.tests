@@ -39,6 +39,10 @@ test "a bad device file is reported after the key is read, and before the image 
     )
     expect scan("", device: "kernel required\n")
       == trouble("the device file has to give a min-counter")
+
+    write_file("key", "ee038bf704a2237513cb3219f366158\n")
+    write_file("board", "kernel maybe\n")
+    expect run_command("missing.img --key key --device board") == bad_key()
   })
 }
 

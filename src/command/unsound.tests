@@ -1,7 +1,8 @@
 // The refusal of an image that isn't sound.
-import server/scenarios { run_command }
+import server/scenarios { run_command, write_file }
 import ../main {
-  backward_image, body_changed, refused, rolled_back, sample_image, scan, with_tool, wrong_tag,
+  backward_image, board_image, body_changed, refused, rolled_back, sample_image, scan, with_tool,
+  wrong_tag,
 }
 import ../samples { flip_bit, section, signed_image }
 
@@ -32,6 +33,27 @@ test "an unsound body is refused with its reason, and no table" with scenarios {
   })
 }
 
+test "an image that's one byte short, or has a section added, is refused with the place"
+    with scenarios {
+  image = board_image()
+  with_tool(() => {
+    expect scan(image[..51], minimum: 7)
+      == refused("the image ends after 51 of the manifest's 52 bytes")
+    expect scan(image[..0x60 + 39], minimum: 7) == refused(
+      "the kernel section at 0x00000054 has a length of 40, but the image ends after 39 of those bytes"
+    )
+    expect scan(concat([image, section("<KERNEL>", "")]), minimum: 7)
+      == refused("the kernel section appears at 0x00000054 and again at 0x00000098")
+  })
+}
+
+test "with the wrong key, a low counter isn't the reason" with scenarios {
+  with_tool(() => {
+    write_file("key", "ee038bf704a2237513cb3219f3661588\n")
+    expect scan(board_image(), minimum: 8) == wrong_tag()
+  })
+}
+
 test "an unsound image is refused for that alone, however badly it fits" with scenarios {
   with_tool(() => {
     expect scan(backward_image(), device: "min-counter 8\nloader required\n") == rolled_back(7, 8)
@@ -39,5 +61,9 @@ test "an unsound image is refused for that alone, however badly it fits" with sc
       == refused("the image has no sections")
     expect scan(concat([backward_image(), "."]), device: "min-counter 7\nflash 1\n")
       == body_changed()
+
+    var changed = board_image()
+    flip_bit(edit changed, 0x6b * 8)  // This is in the kernel's payload.
+    expect scan(changed, device: "min-counter 7\nflash 100\nloader required\n") == body_changed()
   })
 }
