@@ -13,9 +13,6 @@ pub data Device { min_counter: u32, flash: Limit?, slots: [Slot?; 4] }
 
 pub fn Device.slot(self, kind: Kind) -> Slot? { @slots[Int(kind)] }
 
-// What an image is checked against: a minimum counter, and a whole device if one was described.
-pub data Target { minimum: u32, device: Device? = none }
-
 pub type Misfit =
   | no_place(Kind)
   | absent(Kind)

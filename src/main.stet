@@ -3,34 +3,19 @@ import cli
 import io
 import system { FsError }
 import ./boot_image { Refusal }
-import ./device { Device, Misfit, Target }
+import ./device { Misfit }
 import ./device_file { BadDevice }
 import ./image_file
 import ./key_file { BadKey }
 import ./manifest { Untrusted }
+import ./options { Options }
 import ./report
 import ./sections { Section }
 import ./standard_error { Messages, StandardError }
+import ./target { is_lowest_counter, is_target, load_target }
 
 const exit_refused: u8 = 1
 const exit_trouble: u8 = 2
-
-// Checks a boot image and prints its sections. Exits with 0 if the image is accepted, with 1 if
-// it's refused, and with 2 if it couldn't be checked.
-// Give --device, --min-counter or both. With both, the higher minimum counts, and the image
-// still has to meet every line of the device file.
-data Options {
-  image: cli.File,
-  key: cli.File,      // a file that holds the build machine's key, as 32 hex digits
-  device: cli.File?,  // a file that gives the device's minimum counter, and what fits on it
-  min_counter: u32?,  // the lowest anti-rollback counter that this unit accepts
-}
-  where device is not none or min_counter is not none,
-    "at least one of --device and --min-counter is needed"
-
-Options is cli.Cli {
-  image as "IMAGE", key as "--key FILE", device as "--device FILE", min_counter as "--min-counter N"
-}
 
 // No case holds text, such as a file's name, since a key may have been typed in its place.
 type Failure =
@@ -115,16 +100,6 @@ fn run(options: Options) fails Failure {
   io.write_stdout(report.render(accepted, image.size, target)) catch e {
     fail :unwritten_table(e.reason)
   }
-}
-
-fn load_target(options: Options) -> Target fails BadDevice {
-  if options.device is some(file) {
-    board = device_file.load(file.path())
-    minimum = max(board.min_counter, options.min_counter else board.min_counter)
-    return Target { minimum, device: board }
-  }
-
-  Target { minimum: options.min_counter else panic("one of the two options is given") }
 }
 
 fn report_failure(messages: Messages, failure: Failure) -> u8 {
@@ -263,12 +238,13 @@ spec fn is_real(failure: Failure, options: Options) -> Bool {
 // exactly its misfits.
 spec fn are_misfits_of_sound_image(misfits: [Misfit], options: Options) -> Bool {
   any key_file.load(key_path) returned key {
-    any device_file.load(device_path) returned board {
+    any load_target(_) returned target {
       any image_file.load(image_path, _, _) returned image {
         key_path == options.key.path()
-          and (options.device is some(file) and device_path == file.path())
           and image_path == options.image.path()
-          and boot_image.is_authentic(image, key, higher_minimum(options, board))
+          and is_target(target, options)
+          and boot_image.is_authentic(image, key, target.minimum)
+          and target.device is some(board)
           and any layout: List<Section> {
             sections.is_layout(image, 52, layout)
               and not board.fits(layout, image.size)
@@ -276,36 +252,6 @@ spec fn are_misfits_of_sound_image(misfits: [Misfit], options: Options) -> Bool 
           }
       }
     }
-  }
-}
-
-// Whether this has the device that was read from the options' file, if they name one, and the
-// highest minimum that they give.
-spec fn is_target(target: Target, options: Options) -> Bool {
-  match options.device {
-    some(file) => any device_file.load(path) returned board {
-      path == file.path()
-        and target.device == board
-        and target.minimum == higher_minimum(options, board)
-    }
-    none => target.device is none and options.min_counter == target.minimum
-  }
-}
-
-spec fn higher_minimum(options: Options, board: Device) -> u32 {
-  if options.min_counter is some(given) and given > board.min_counter {
-    given
-  } else {
-    board.min_counter
-  }
-}
-
-// Whether this counter and all above it, but none below, reach each minimum that was given.
-spec fn is_lowest_counter(lowest: u32, options: Options) -> Bool {
-  every counter: u32 {
-    (counter >= lowest)
-      == ((if options.min_counter is some(given) { counter >= given })
-        and every device_file.load(_) returned board { counter >= board.min_counter })
   }
 }
 

@@ -1,8 +1,9 @@
 // Writes the table for an image that was accepted.
 import unicode
 import ./boot_image { Accepted }
-import ./device { Device, Slot, Target }
+import ./device { Device, Slot }
 import ./sections { Kind, Section, show_offset }
+import ./target { Target }
 
 pub fn render(accepted: Accepted, image_size: Size, target: Target) -> Text {
   claim any unicode.format_table(rows, _) returned lines {
