@@ -1,58 +1,37 @@
 // bootscan IMAGE --key FILE [--device FILE] [--min-counter N]
 import cli
 import io
-import system { FsError }
-import ./boot_image { Refusal }
+import ./boot_image
 import ./device { Misfit }
-import ./device_file { BadDevice }
+import ./device_file
+import ./failure { Failure }
 import ./image_file
-import ./key_file { BadKey }
+import ./key_file
 import ./manifest { Untrusted }
+import ./messages { report_failure, report_no_stream, report_usage }
 import ./options { Options }
 import ./report
 import ./sections { Section }
-import ./standard_error { Messages, StandardError }
+import ./standard_error { StandardError }
 import ./target { is_lowest_counter, is_target, load_target }
 
-const exit_refused: u8 = 1
-const exit_trouble: u8 = 2
+// Only these three write messages. `report_failure` is listed for the sake of the tests' log.
+claim never uses Log except [report_usage, report_no_stream, report_failure]
 
-// No case holds text, such as a file's name, since a key may have been typed in its place.
-type Failure =
-  | refused(Refusal)
-  | does_not_fit(Misfits)
-  | bad_key(BadKey)
-  | bad_device(BadDevice)
-  | unreadable_image(FsError)
-  | unwritten_table(FsError)
+// No other program is run. Taking over standard error counts as `programs` only because it's the
+// Exec port that opens a standard stream. Writing a message to that stream doesn't count.
+claim never uses programs except [StandardError.take_over]
 
-type Misfits = List<Misfit> where it.size > 0
+// A message is about a failure that really happened, and its writer is never handed the key.
+claim before report_usage(e) { cli.read<Options> failed e }
+claim before report_failure(_, failure) { run failed failure }
 
-fn Failure.lines(self) -> List<Text> {
-  claim if self is :does_not_fit(misfits) {
-    result.size == misfits.size and every i, misfit in misfits { result[i] == "refused: {misfit}" }
-  }
-
-  match self {
-    :refused(reason) => ["refused: {reason}"]
-    :does_not_fit(misfits) => misfits.map(misfit => "refused: {misfit}")
-    :bad_key(reason) => ["{reason}"]
-    :bad_device(reason) => ["{reason}"]
-    :unreadable_image(reason) => ["can't read the image: {reason}"]
-    :unwritten_table(reason) => ["can't write the table: {reason}"]
-  }
-}
-
-// These functions write every message. None can read a file, and each is given only a failure.
-claim never uses Log except [report_failure, report_no_stream, report_usage]
-claim never uses programs except [report_failure, StandardError.take_over]
+// Only the three loaders read anything, and only `run` leads to them, so no message's writer can.
 claim never uses files except [key_file.load, device_file.load, image_file.load]
 claim never uses Stdin except [image_file.load]
 claim never uses key_file.load except [run]
 claim never uses device_file.load except [run]
 claim never uses image_file.load except [run]
-claim before report_failure(_, failure) { run failed failure }
-claim before report_usage(e) { cli.read<Options> failed e }
 
 // No file is opened while the runtime could still repeat its name.
 claim before run(_) { StandardError.take_over returned _ }
@@ -101,42 +80,6 @@ fn run(options: Options) fails Failure {
     fail :unwritten_table(e.reason)
   }
 }
-
-fn report_failure(messages: Messages, failure: Failure) -> u8 {
-  claim Messages.write called  // No failure is silent.
-
-  // Each of the failure's lines is written once, in order.
-  claim Messages.write.calls.size == failure.lines().size
-  claim before Messages.write(_, message) {
-    Messages.write.calls.size < failure.lines().size
-      and message == message_of(failure.lines()[Messages.write.calls.size])
-  }
-
-  for line in failure.lines() { messages.write(message_of(line)) }
-  if failure is :refused(_) | :does_not_fit(_) { exit_refused } else { exit_trouble }
-}
-
-fn report_no_stream(reason: FsError) -> u8 {
-  io.report(exit_trouble, "bootscan: can't open standard error: {reason}")
-}
-
-fn message_of(line: Str) -> Text { "bootscan: {line}" }
-
-fn report_usage(e: cli.Error) -> u8 {
-  match e.reason {
-    // Help exits with 0, which a script that meant to check an image would take for acceptance.
-    :help if Env.args().size > 1 => report_invalid("--help can't be given with other arguments")
-
-    // The library would repeat the option, which may be `--key` and the key run together.
-    :unknown_option => {
-      position = e.position else panic("an unknown option has a position")
-      report_invalid("argument {position + 1} is an unknown option")
-    }
-    else => cli.report(e)
-  }
-}
-
-fn report_invalid(message: LogLine) -> u8 { cli.report(cli.invalid("bootscan", message)) }
 
 fn main() -> u8 {
   // A flashing script looks only at the exit code.

@@ -1,7 +1,9 @@
 // Helpers that run the whole command on a simulated machine. The tests that use them are in
 // command/, with a file for each topic.
+import system { FsError }
 import server/scenarios { CommandResult, run_command, write_file }
 import ./samples { section, signed_image }
+import ./standard_error { Messages }
 
 // The simulated machine's log is its standard error. The scripts in test/ try the real provider.
 type ToLog {}
