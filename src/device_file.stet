@@ -3,10 +3,15 @@
 //   min-counter 7
 //   flash 64M
 //   loader required at 0x40 max 64K  # a comment
+//
+// This is the parser. Its parts hold the grammar that its claims name, the rule about line breaks,
+// and the proof that an image fits the device exactly when it meets every line.
+part device_file/grammar, device_file/line_breaks, device_file/fitting
+
 import io
 import system { FsError }
-import ./device { Device, Limit, Slot, fills }
-import ./sections { Kind, Section }
+import ./device { Device, Limit, Slot }
+import ./sections { Kind }
 
 const max_file_size = 64 * 1024
 
@@ -116,13 +121,6 @@ fn Draft.add(edit self, entry: Entry) fails Problem {
   }
 }
 
-fn has_break_in_comment(line: [u8]) -> Bool {
-  claim result == (line.cut('#').1 is some(comment) and not is_one_line(comment))
-
-  (_, some(comment)) = line.cut('#') else return false
-  comment.has('\r') or comment.contains("\u{2028}") or comment.contains("\u{2029}")
-}
-
 // The library's `words` would also split at a form feed or a lone CR.
 fn words_of(line: [u8]) -> List<[u8]> {
   claim result == words_in(line)
@@ -206,224 +204,4 @@ fn parse_number(word: [u8]) -> Limit? {
   }
 
   word.parse_digits(10)
-}
-
-// Of a line with no comment, only spaces and tabs are left out of its words.
-pub proof fn words_keep_every_byte(line: [u8]) {
-  require not line.has('#')
-  decreases line.size
-
-  claim words_in(line).flat_map(word => word) == line.filter(byte => byte != ' ' and byte != '\t')
-
-  if line.find_where(byte => byte is ' ' | '\t') is some(end) {
-    words_keep_every_byte(line[end + 1..])
-    prove words_in(line) == (if end == 0 { [] } else { [line[..end]] }) + words_in(line[end + 1..])
-    prove line[..end].filter(byte => byte != ' ' and byte != '\t') == line[..end]
-  }
-}
-
-// If a line's words are good, any break in it is in its comment.
-proof fn words_hold_no_break(line: [u8]) {
-  claim if words_in(line).size == 0 or any entry: Entry { spells(words_in(line), entry) } {
-    is_one_line(line) == if line.cut('#').1 is some(comment) { is_one_line(comment) }
-  }
-
-  words = words_in(line)
-  words_keep_every_byte(line.cut('#').0)
-  if words.size == 0 or any entry: Entry { spells(words, entry) } {
-    prove every entry: Entry {
-      if spells(words, entry) {
-        every word in words { is_printable(word) }
-      }
-    } by {
-      entry_is_printable(words, entry)
-    }
-
-    prove is_printable(words.flat_map(word => word))
-  }
-}
-
-proof fn entry_is_printable(words: [[u8]], entry: Entry) {
-  claim if spells(words, entry) {
-    every word in words { is_printable(word) }
-  }
-}
-
-spec fn is_printable(word: [u8]) -> Bool {
-  every byte in word { ' ' <= byte <= '~' }
-}
-
-// Splitting a file into lines takes out no break but LF and CRLF.
-proof fn lines_keep_other_breaks(text: [u8]) {
-  decreases text.size
-  claim if has_other_break(text) {
-    any line in text.line_list() { not is_one_line(line) }
-  }
-
-  end = text.find_or_end('\n')
-  if end < text.size { lines_keep_other_breaks(text[end + 1..]) }
-}
-
-// An image passes the device's minimum and fits it exactly when it meets every line of the file.
-pub proof fn fitting_meets_every_line(
-  lines: [[u8]],
-  board: Device,
-  counter: u32,
-  found: [Section],
-  image_size: Size,
-) {
-  require describes(lines, board)
-
-  claim (counter >= board.min_counter and board.fits(found, image_size))
-    == meets_every_line(lines, counter, found, image_size)
-}
-
-spec fn meets_every_line(lines: [[u8]], counter: u32, found: [Section], image_size: Int) -> Bool {
-  (every minimum: u32 {
-    if says(lines, lines.size, :min_counter(minimum)) { counter >= minimum }
-  })
-    and (every flash: Limit {
-      if says(lines, lines.size, :flash(flash)) { image_size <= flash }
-    })
-    and (every kind: Kind {
-      every slot: Slot {
-        if says(lines, lines.size, :slot(kind, slot)) { fills(slot, kind, found) }
-      }
-    })
-    and every section in found {
-      any slot: Slot { says(lines, lines.size, :slot(section.kind, slot)) }
-    }
-}
-
-// Whether all of the lines are good, and the device has what they say and nothing else.
-spec fn describes(lines: [[u8]], board: Device) -> Bool {
-  are_good(lines, lines.size)
-    and Draft { min_counter: board.min_counter, flash: board.flash, slots: board.slots }.is_from(
-      lines, lines.size,
-    )
-}
-
-// Whether the draft has what the first `count` lines say, and nothing else.
-spec fn Draft.is_from(self, lines: [[u8]], count: Int) -> Bool {
-  every entry: Entry { @has(entry) == says(lines, count, entry) }
-}
-
-spec fn Draft.has(self, entry: Entry) -> Bool {
-  match entry {
-    :min_counter(counter) => @min_counter == counter
-    :flash(limit) => @flash == limit
-    :slot(kind, slot) => @slots[Int(kind)] == slot
-  }
-}
-
-// Whether the reason is true of the lines, and no line before the one that it names is bad.
-spec fn is_first_fault(lines: [[u8]], reason: BadDevice) -> Bool {
-  match reason {
-    :bad_line(number, _) =>
-      1 <= number <= lines.size and are_good(lines, number - 1) and not is_good(lines, number - 1)
-    :no_counter => are_good(lines, lines.size)
-      and every counter: u32 { not says(lines, lines.size, :min_counter(counter)) }
-    :unreadable(_) | :too_large => false
-  }
-}
-
-spec fn are_good(lines: [[u8]], count: Int) -> Bool {
-  count <= lines.size and every index in 0..count { is_good(lines, index) }
-}
-
-// Whether the bytes hold a CR that no LF follows, or U+2028 or U+2029.
-spec fn has_other_break(text: [u8]) -> Bool {
-  any at in 0..text.size {
-    (text[at] == '\r' and text.get(at + 1) != '\n') or is_separator_at(text, at)
-  }
-}
-
-// Whether no editor would break this line, which has lost its own ending.
-spec fn is_one_line(line: [u8]) -> Bool {
-  every at in 0..line.size { line[at] != '\r' and not is_separator_at(line, at) }
-}
-
-spec fn is_separator_at(text: [u8], at: Int) -> Bool {
-  text.get(at) == 0xe2
-    and text.get(at + 1) == 0x80
-    and (text.get(at + 2) == 0xa8 or text.get(at + 2) == 0xa9)
-}
-
-// Whether the line holds no break, and either has no words, or else spells an entry and starts
-// unlike every earlier line.
-spec fn is_good(lines: [[u8]], index: Int) -> Bool {
-  words = words_in(lines[index])
-  is_one_line(lines[index])
-    and (words.size == 0
-      or ((any entry: Entry { spells(words, entry) }) and every earlier in 0..index {
-        words_in(lines[earlier]).size == 0 or words_in(lines[earlier])[0] != words[0]
-      }))
-}
-
-// Whether one of the first `count` lines spells the entry.
-spec fn says(lines: [[u8]], count: Int, entry: Entry) -> Bool {
-  count <= lines.size and any index in 0..count { spells(words_in(lines[index]), entry) }
-}
-
-spec fn words_in(line: [u8]) -> [[u8]] {
-  line.cut('#').0.split_where(byte => byte is ' ' | '\t').filter(word => word.size > 0)
-}
-
-// Whether the entry is what these words say. Every word has a part in it.
-spec fn spells(words: [[u8]], entry: Entry) -> Bool {
-  words.size > 0 and words[0] == first_word(entry) and match entry {
-    :min_counter(counter) => words.size == 2 and spells_number(words[1], counter)
-    :flash(limit) => words.size == 2 and spells_number(words[1], limit)
-    :slot(_, slot) => spells_slot(words, slot)
-  }
-}
-
-spec fn first_word(entry: Entry) -> [u8] {
-  match entry {
-    :min_counter(_) => "min-counter".bytes
-    :flash(_) => "flash".bytes
-    :slot(kind, _) => kind.name.bytes
-  }
-}
-
-spec fn spells_slot(words: [[u8]], slot: Slot) -> Bool {
-  words.size >= 2
-    and words.size % 2 == 0
-    and words[1] == (if slot.is_required { "required".bytes } else { "optional".bytes })
-    and spells_limits(words, words.size / 2, slot)
-    and (slot.at is none or slot.align is none)
-}
-
-// Whether the words start with this many pairs, and those after the first give each of the slot's
-// limits once, and nothing else.
-spec fn spells_limits(words: [[u8]], pairs: Int, slot: Slot) -> Bool {
-  2 * pairs <= words.size
-    and (every pair in 1..pairs { spells_limit(words[2 * pair], words[2 * pair + 1], slot) })
-    and (every later in 1..pairs {
-      every earlier in 1..later { words[2 * earlier] != words[2 * later] }
-    })
-    and (slot.max is none or any pair in 1..pairs { words[2 * pair] == "max".bytes })
-    and (slot.at is none or any pair in 1..pairs { words[2 * pair] == "at".bytes })
-    and (slot.align is none or any pair in 1..pairs { words[2 * pair] == "align".bytes })
-}
-
-spec fn spells_limit(name: [u8], number: [u8], slot: Slot) -> Bool {
-  (name == "max".bytes and slot.max is some(limit) and spells_number(number, limit))
-    or (name == "at".bytes and slot.at is some(at) and spells_number(number, at))
-    or (name == "align".bytes
-      and slot.align is some(align)
-      and spells_number(number, align)
-      and align.is_power_of_two())
-}
-
-spec fn spells_number(word: [u8], number: Int) -> Bool {
-  number < 1 << 63
-    and (word.parse_digits(10) == number
-      or (word.starts_with("0x") and word[2..].parse_digits(16) == number)
-      or (word.ends_with("K")
-        and word[..word.size - 1].parse_digits(10) is some(count)
-        and count * 1024 == number)
-      or (word.ends_with("M")
-        and word[..word.size - 1].parse_digits(10) is some(count)
-        and count * 1_048_576 == number))
 }
