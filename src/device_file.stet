@@ -52,7 +52,7 @@ pub fn load(path: Path) -> Device fails BadDevice {
 
   // An editor may break a line where this doesn't, and show a limit that was never read.
   claim if succeeds {
-    any io.read(_, _) returned contents { not has_other_break(contents) }
+    any io.read(_, _) returned contents { not has_stray_break(contents) }
   }
 
   claim if fails reason {
@@ -67,7 +67,7 @@ pub fn load(path: Path) -> Device fails BadDevice {
     fail if e.reason is :too_large { :too_large } else { :unreadable(e.reason) }
   }
 
-  proof lines_keep_other_breaks(contents)
+  proof lines_keep_stray_breaks(contents)
   parse(contents.lines())
 }
 
@@ -86,10 +86,10 @@ fn parse(lines: [[u8]]) -> Device fails BadDevice {
     invariant are_good(lines, index)
     invariant draft.is_from(lines, index)
 
-    // Before a comment, such a break is part of a word, which makes that word bad.
-    if has_break_in_comment(line) { fail :bad_line(index + 1, :bad_ending) }
+    // Before a comment, a stray break is part of a word, which makes that word bad.
+    if comment_has_stray_break(line) { fail :bad_line(index + 1, :bad_ending) }
 
-    proof words_hold_no_break(line)
+    proof good_words_have_no_stray_break(line)
     words = words_of(line)
     if words.is_empty() { continue }
     draft.add(parse_entry(words)) catch problem { fail :bad_line(index + 1, problem) }

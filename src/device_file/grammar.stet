@@ -38,8 +38,8 @@ spec fn are_good(lines: [[u8]], count: Int) -> Bool {
   count <= lines.size and every index in 0..count { is_good(lines, index) }
 }
 
-// Whether the line holds no break, and either has no words, or else spells an entry and starts
-// unlike every earlier line.
+// Whether the line has no stray break (see line_breaks.stet), and either has no words, or else
+// spells an entry and starts unlike every earlier line.
 spec fn is_good(lines: [[u8]], index: Int) -> Bool {
   words = words_in(lines[index])
   is_one_line(lines[index])

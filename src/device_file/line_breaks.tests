@@ -1,10 +1,10 @@
 test "a lone CR, U+2028 or U+2029 makes its line bad, wherever it is" {
   text = "# a\r\n\nmin-counter 7 # b\n\tflash 0x60\r\nkernel required max 4K#c\n# d"
-  other_break = each("\r", "\u{2028}", "\u{2029}")
+  stray_break = each("\r", "\u{2028}", "\u{2029}")
   for at in 0..=text.size {
     (before, after) = (text[..at], text[at..])
-    if other_break == "\r" and after.starts_with("\n") and not before.ends_with("\r") { continue }
-    expect parse_text("{before}{other_break}{after}") fails :bad_line(number, _)
+    if stray_break == "\r" and after.starts_with("\n") and not before.ends_with("\r") { continue }
+    expect parse_text("{before}{stray_break}{after}") fails :bad_line(number, _)
       and number == before.count("\n") + 1
   }
 }
