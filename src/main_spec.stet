@@ -85,6 +85,6 @@ spec fn are_misfits_of_sound_image(misfits: [Misfit], options: Options) -> Bool 
 
 // Whether every read of the file has agreed with these bytes, as it does unless the file changes.
 spec fn is_in_file(image: [u8], path: Path) -> Bool {
-  image_file.holds(path, image)
+  image_file.reads_agree_with(path, image)
     and every image_file.load(file, _, _) returned bytes { file != path or bytes == image }
 }
