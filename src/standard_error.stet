@@ -3,6 +3,7 @@
 // The runtime denies a read if it can't tell where the name leads, even one that package.stet
 // allows. It then writes that name to descriptor 2, past any provider of Log, and the name may be a
 // key that was typed in the wrong place. Asking first doesn't help, since that's denied aloud too.
+// So descriptor 2 is pointed at /dev/null. On a system with no /dev/null, the name still shows.
 import exec
 import net
 import system { FsError }
@@ -13,26 +14,34 @@ pub port StandardError {
   take_over() -> Messages fails FsError
 }
 
-pub type Messages = stream(net.ConnId) | log
+// Where the program's messages go once standard error has been taken over.
+pub type Messages =
+  | stream(net.ConnId)  // The built program always gets this.
+  | log                 // Only the tests' provider, in main.tests, ever makes this.
 
-type Descriptor {}
+// The provider that the built program uses, which works on the process's real descriptors.
+type RealStandardError {}
 
-default StandardError = Descriptor {}
+default StandardError = RealStandardError {}
 
-Descriptor is StandardError {
+RealStandardError is StandardError {
   fn take_over(self) -> Messages fails FsError {
     claim if succeeds { result is :stream(_) and Net.close called }
     claim never panics
 
-    kept = open()
-
-    // Closing another connection to it puts /dev/null in the place of descriptor 2.
-    Net.close(open().into_owner())
+    // When one of these duplicates is closed, the runtime also puts /dev/null in the place of
+    // descriptor 2, and the other still leads to the real standard error. So one is made just to be
+    // closed. `kept` has to be made before that, or it would be a duplicate of /dev/null.
+    kept = duplicate_descriptor_2()
+    spare = duplicate_descriptor_2()
+    Net.close(spare.into_owner())
     :stream(kept)
   }
 }
 
-fn open() -> net.ConnId fails FsError {
+// Opens a new descriptor that leads wherever descriptor 2 does now. A ConnId doesn't own it, so it
+// stays open until the program ends, unless it's closed by way of `into_owner`.
+fn duplicate_descriptor_2() -> net.ConnId fails FsError {
   match Exec.standard_stream(:error) {
     :ok(stream) => stream
     :failed(reason) => fail reason
