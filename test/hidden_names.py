@@ -3,9 +3,12 @@
 
 The runtime can write to standard error too, which no claim or simulated test sees. So this types
 the key as each file's name, by every route in ROUTES, from ordinary and odd working folders.
+In the deepest of those, it also expects exact answers, and tries having too few descriptors.
 """
 import itertools
 import os
+import re
+import resource
 import subprocess
 import sys
 from pathlib import Path
@@ -71,6 +74,41 @@ def try_routes(files, is_there):
     os.close(folder)
 
 
+def run_logged(image, key, max_descriptors=None):
+    """Returns the exit code and all that's printed, with both outputs sent to a log file."""
+    def limit_descriptors():
+        if max_descriptors is not None:
+            resource.setrlimit(resource.RLIMIT_NOFILE, (max_descriptors, max_descriptors))
+
+    with open(TOP / "log", "w") as log:
+        run = subprocess.run(
+            [os.environ["PROGRAM"], image, "--key", key, "--device", TOP / "device file"],
+            stdin=subprocess.DEVNULL, stdout=log, stderr=log, preexec_fn=limit_descriptors, timeout=50)
+    return run.returncode, (TOP / "log").read_text()
+
+
+def try_deep_folder(files):
+    """Expects that only absolute names are read, as the working folder's path is too long."""
+    for role, contents in files.items():
+        Path(role).write_bytes(contents)
+
+    for image, key, expected in [
+        ("image", KEY, (2, "bootscan: can't read the key file: access is denied\n")),
+        ("image", "key file", (2, "bootscan: can't read the key file: access is denied\n")),
+        ("image", TOP / "key file", (2, "bootscan: can't read the image: access is denied\n")),
+        (TOP / "image", TOP / "key file", (0, TABLE)),
+    ]:
+        outcome = run_logged(image, key)
+        if outcome != expected:
+            yield f"{image} with {key} in the deep folder: {outcome}"
+
+    # With too few descriptors to keep the runtime quiet, no file is tried.
+    for limit in [3, 4, 5, 6]:
+        code, printed = run_logged("image", KEY, max_descriptors=limit)
+        if code != 2 or not re.fullmatch("bootscan: can't open standard error: .*\n", printed):
+            yield f"with {limit} descriptors: exit code {code}, {printed!r}"
+
+
 def main():
     Path("key file").write_text(KEY)
     Path("device file").write_text("min-counter 7\nloader required\n")
@@ -91,6 +129,10 @@ def main():
         os.chdir(TOP)
         enter(folder)
         faults += try_routes(files, is_there)
+
+    os.chdir(TOP)
+    enter(f"{HALF}/{HALF}")
+    faults += try_deep_folder(files)
 
     os.chdir(TOP)
     enter("removed")

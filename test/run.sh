@@ -35,30 +35,6 @@ expect_scan old.img 1 "bootscan: refused: the anti-rollback counter is 6, below 
 expect_scan -h 2 "bootscan: --help can't be given with other arguments (see --help)"
 (key_file=$(cat key); expect_scan small.img 2 "bootscan: can't read the key file: no such file or folder")
 
-# Nor in a folder whose path is over 4,096 bytes, where no relative name can be read.
-(
-  top=$PWD
-  name=$(printf %0200d 0)
-  trap 'cd "$top"; rm -r "$name"' EXIT
-  for _ in $(seq 21); do mkdir "$name"; cd -P "$name"; done
-  cp "$top/key" "$top/small.img" .
-  (key_file=$(cat key); expect_scan small.img 2 "bootscan: can't read the key file: access is denied")
-  expect_scan small.img 2 "bootscan: can't read the key file: access is denied"
-
-  # With too few descriptors to keep the runtime quiet, no file is tried.
-  digits=$(cat key)
-  for limit in 3 4 5 6; do
-    code=0
-    (ulimit -n "$limit"; exec "$PROGRAM" small.img --key "$digits" --min-counter 7) 2> printed || code=$?
-    [ "$code" = 2 ]
-    [ "$(cut -d: -f1,2 printed)" = "bootscan: can't open standard error" ] || { cat printed; exit 1; }
-  done
-
-  key_file=$top/key
-  expect_scan small.img 2 "bootscan: can't read the image: access is denied"
-  expect_scan "$top/small.img" 0 "$small_table"
-)
-
 # The image or the key may come down a pipe, even in pieces that split the manifest.
 { head -c 20 small.img; sleep 0.2; tail -c +21 small.img; } | expect_scan /dev/stdin 0 "$small_table"
 cat key | (key_file=/dev/stdin; expect_scan small.img 0 "$small_table")
