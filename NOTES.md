@@ -25,5 +25,3 @@
 - A device file's words, `0x`, `K` and `M` must be in the case shown, but hex digits may be in either. A leading zero doesn't mean octal.
 - A message says which file it's about by that file's role, and which option is unknown by its argument's number.
 - If standard error can't be opened for the program's own messages, as when no descriptor is free, it exits with 2 and reads no file.
-- Giving an option twice is an error.
-- `--help` or `-h` with any other argument is an error, so that a script can't take help for acceptance.
